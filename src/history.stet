@@ -1,0 +1,29 @@
+// What the downloaded reports say, boiled down to one time for each subject and build.
+import ./report { Nanoseconds, Report, Subject }
+
+// `build` is a position in the build order, and `time` is the median of the build's samples.
+pub data Measurement { build: Size, time: Nanoseconds, sample_count: Size }
+
+// Each subject's series of measurements, oldest build first.
+pub type History { pub readonly series: Map<Subject, List<Measurement>> = Map() }
+
+pub fn History.new() -> History { History {} }
+
+// Returns the middle time. Of two it takes the faster, so that one slow sample can't decide it.
+pub fn median(times: [Nanoseconds]) -> Nanoseconds {
+  require not times.is_empty()
+
+  times.sorted()[(times.size - 1) / 2]
+}
+
+// Adds a build's report, and returns whether it had any results. Builds may come in any order.
+pub fn History.record(edit self, build: Size, report: Report) -> Bool {
+  pooled = report.samples_by_subject()
+  for subject, samples in pooled {
+    edit series = @series.get_or_insert(subject, [])
+    at = series.partition_point(measurement => measurement.build < build)
+    series.insert(at, Measurement { build, time: median(samples), sample_count: samples.size })
+  }
+
+  not pooled.is_empty()
+}

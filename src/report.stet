@@ -1,0 +1,37 @@
+// A build's timing report, as the archive sends it, and which of its timings may be compared.
+import json { Json }
+
+// The limit is over eleven days, and leaves room to work out percentages in an Int.
+pub type Nanoseconds = Int where 1 <= it <= 1_000_000_000_000_000
+
+pub data Report is Json { build: Text, runs: List<Run> }
+
+// What one machine measured. Nothing says what a machine without a setup is like.
+pub data Run { setup: Map<Text, Text>, shaders: List<Timing> }
+  where not setup.is_empty(), "has an empty setup"
+
+pub data Timing { name: Text, source: SourceId, nanoseconds: List<Nanoseconds> }
+pub type SourceId = Text where not it.is_empty(), "can't be empty"
+
+// A machine's properties, in order of their names.
+pub type Setup = List<(Text, Text)>
+
+// One source of one shader on one setup. Timings are comparable only if they have the same subject.
+pub data Subject { setup: Setup, shader: Text, source: Text }
+
+fn Run.sorted_setup(self) -> Setup { @setup.map((name, value) => (name, value)).sorted() }
+
+// Pools the samples of like machines. A subject with no samples wasn't measured, and is left out.
+pub fn Report.samples_by_subject(self) -> Map<Subject, List<Nanoseconds>> {
+  var pooled = Map<Subject, List<Nanoseconds>>()
+  for run in @runs {
+    setup = run.sorted_setup()
+    for timing in run.shaders {
+      if timing.nanoseconds.is_empty() { continue }
+      subject = Subject { setup, shader: timing.name, source: timing.source }
+      pooled.get_or_insert(subject, []).extend(timing.nanoseconds)
+    }
+  }
+
+  pooled
+}
