@@ -1,0 +1,82 @@
+// Which builds the archive has been asked about, and which to ask about next.
+
+// `missing` means that the archive has no results for the build.
+pub type Status = unasked | missing | reported
+
+// A wish for one more report from the builds in `start..end`, as near to `aim` as possible.
+pub data Probe { start: Size, end: Size, aim: Size } where start <= aim < end
+
+// Builds are numbered from 0, oldest first.
+pub type Coverage { pub readonly statuses: List<Status> }
+
+pub fn Coverage.new(build_count: Size) -> Coverage {
+  Coverage { statuses: List.filled(build_count, Status.unasked) }
+}
+
+pub fn Coverage.mark(edit self, build: Size, has_results: Bool) {
+  @statuses[build] = if has_results { :reported } else { :missing }
+}
+
+pub fn Coverage.count(self, wanted: Status) -> Int { @statuses.count(status => status == wanted) }
+
+// Returns the build to download for a probe, or none if it has asked about them all.
+pub fn Coverage.next_build(self, probe: Probe) -> Size? {
+  require probe.end <= @statuses.size
+
+  earlier = @statuses[probe.start..probe.aim].find_last_where(status => status is :unasked)
+  later = @statuses[probe.aim..probe.end].find(:unasked)
+  if earlier is some(offset) {
+    build = probe.start + offset
+    if later is not some(distance) or probe.aim - build < distance { return build }
+  }
+
+  probe.aim + try later
+}
+
+// Returns a probe for the middle of `start..end`, or none if there's nothing left there to ask for.
+pub fn Coverage.bisect(self, start: Size, end: Size) -> Probe? {
+  if not @statuses[start..end].has(:unasked) { return none }
+  Probe { start, end, aim: start + (end - start) / 2 }
+}
+
+// Returns the last build before this one that has a report.
+pub fn Coverage.report_before(self, build: Size) -> Size? {
+  @statuses[..build].find_last_where(status => status is :reported)
+}
+
+// Returns the first build after this one that has a report.
+pub fn Coverage.report_after(self, build: Size) -> Size? {
+  build + 1 + try @statuses[build + 1..].find(:reported)
+}
+
+// Returns the probes that a first survey still needs. It's complete once it has the oldest report,
+// the newest, and one in every `stride` builds, as far as the archive has them.
+pub fn Coverage.survey(self, stride: Size) -> List<Probe> {
+  require stride >= 1
+
+  end = @statuses.size
+  if end == 0 { return [] }
+
+  oldest = @statuses.find(:reported) else end - 1
+  newest = @report_before(end) else 0
+  var probes: List<Probe> = [
+    Probe { start: 0, end: oldest + 1, aim: 0 },
+    Probe { start: newest, end, aim: end - 1 },
+  ]
+
+  var start: Size = 1  // The two probes above see to the first and last builds.
+  while stride < end - start {
+    // Slide past the window's last report, or else past the one that it's about to get.
+    window = @statuses[start..start + stride]
+    if window.find_last_where(status => status is :reported) is some(offset) {
+      start += offset
+    } else if window.find_last_where(status => status is :unasked) is some(offset) {
+      probes.push(Probe { start, end: start + stride, aim: start + offset })
+      start += offset
+    }
+
+    start += 1
+  }
+
+  probes.filter(probe => @next_build(probe) is not none)
+}
