@@ -1,0 +1,19 @@
+// Helpers that make up timings for the other tests.
+import random
+import ./history { Measurement }
+import ./report { Nanoseconds }
+
+// Returns a measurement for each of the builds 0, 1, 2 and so on. A time of 0 leaves a build out.
+pub fn series_of(times: [Int]) -> List<Measurement> {
+  var series = List<Measurement>()
+  for build, time in times {
+    if time != 0 { series.push(Measurement { build, time, sample_count: 1 }) }
+  }
+
+  series
+}
+
+// `noise` is a standard deviation, as a fraction of the time.
+pub fn jittered(edit rng: random.Rng, time: Int, noise: F64) -> Nanoseconds {
+  (F64(time) * (noise * rng.normal()).exp()).round().to_int() else panic("the time is finite")
+}
