@@ -16,6 +16,12 @@ pub fn median(times: [Nanoseconds]) -> Nanoseconds {
   times.sorted()[(times.size - 1) / 2]
 }
 
+pub fn median_time(series: [Measurement]) -> Nanoseconds {
+  require not series.is_empty()
+
+  median(series.map(measurement => measurement.time))
+}
+
 // Adds a build's report, and returns whether it had any results. Builds may come in any order.
 pub fn History.record(edit self, build: Size, report: Report) -> Bool {
   pooled = report.samples_by_subject()

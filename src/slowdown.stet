@@ -1,0 +1,54 @@
+// The evidence that a slowdown needs, and the builds that it lets us blame. The search can propose
+// anything, since only `establish` can make a Slowdown.
+import ./history { Measurement, median_time }
+import ./report { Nanoseconds }
+
+// How many builds have to be measured on each side of a slowdown.
+pub const min_builds = 3
+
+pub type Percent = Int where 1 <= it <= 1000
+
+// The builds from `first` to `last`, including both.
+pub data Range { first: Size, last: Size } where first <= last
+
+pub fn Range.size(self) -> Int { @last - @first + 1 }
+
+pub fn Range.overlaps(self, other: Range) -> Bool { @first <= other.last and other.first <= @last }
+
+// The measurements on both sides of a jump, oldest first.
+pub type Slowdown { pub readonly before: List<Measurement>, pub readonly after: List<Measurement> }
+  claim @before.size >= 3 and @after.size >= 3
+  claim is_in_build_order(@before) and is_in_build_order(@after)
+  claim @before[@before.size - 1].build < @after[0].build
+
+// No build is there twice, so a count of measurements is a count of builds.
+fn is_in_build_order(series: [Measurement]) -> Bool {
+  every i in 1..series.size { series[i - 1].build < series[i].build }
+}
+
+pub fn is_slower(time: Nanoseconds, baseline: Nanoseconds, by_percent: Percent) -> Bool {
+  time * 100 >= baseline * (100 + by_percent)
+}
+
+// Returns a Slowdown if at least three of the later builds, and their median, are slower than the
+// earlier builds' median by `min_rise`.
+pub fn establish(before: [Measurement], after: [Measurement], min_rise: Percent) -> Slowdown? {
+  if before.size < min_builds or after.size < min_builds { return none }
+  if not (is_in_build_order(before) and is_in_build_order(after)) { return none }
+  if before[before.size - 1].build >= after[0].build { return none }
+
+  baseline = median_time(before)
+  if not is_slower(median_time(after), baseline, min_rise) { return none }
+  if after.count(later => is_slower(later.time, baseline, min_rise)) < min_builds { return none }
+  Slowdown { before: copy before, after: copy after }
+}
+
+// Returns the builds that may have caused it: those after the last one that's known to be fast, up
+// to the first that's known to be slow.
+pub fn Slowdown.suspects(self) -> Range {
+  Range { first: @before[@before.size - 1].build + 1, last: @after[0].build }
+}
+
+pub fn Slowdown.time_before(self) -> Nanoseconds { median_time(@before) }
+
+pub fn Slowdown.time_after(self) -> Nanoseconds { median_time(@after) }
