@@ -1,5 +1,6 @@
 // Helpers that make up timings for the other tests.
 import random
+import ./coverage { Coverage }
 import ./history { Measurement }
 import ./report { Nanoseconds }
 
@@ -16,4 +17,15 @@ pub fn series_of(times: [Int]) -> List<Measurement> {
 // `noise` is a standard deviation, as a fraction of the time.
 pub fn jittered(edit rng: random.Rng, time: Int, noise: F64) -> Nanoseconds {
   (F64(time) * (noise * rng.normal()).exp()).round().to_int() else panic("the time is finite")
+}
+
+// The coverage after asking about each of `times` but those in `unasked`. A time of 0 is a build
+// without results.
+pub fn coverage_of(times: [Int], unasked: [Int] = []) -> Coverage {
+  var coverage = Coverage.new(times.size)
+  for build, time in times {
+    if not unasked.has(build) { coverage.mark(build, time != 0) }
+  }
+
+  coverage
 }

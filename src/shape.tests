@@ -1,0 +1,35 @@
+import ./samples { coverage_of, series_of }
+
+fn blip_builds(times: [Int], unasked: [Int] = []) -> List<Size> {
+  series = series_of(times)
+  criteria = Criteria { min_rise: 5, lasting: 5 }
+  shape = without_blips(series, 0.01, coverage_of(times, unasked), criteria)
+  series.filter(each_one => not shape.series.has(each_one)).map(blip => blip.build)
+}
+
+test "a spike or a dip is a blip unless it lasts" {
+  time = each(50, 150)
+  expect blip_builds([100, 100, time, 100, 100]) == [2]
+  expect blip_builds([100, time, time, time, time, 100]) == [1, 2, 3, 4]
+  expect blip_builds([100, time, time, time, time, time, 100]).is_empty()
+}
+
+test "the builds between two spikes are kept" {
+  expect blip_builds([100, 100, 150, 100, 150, 100, 100]) == [2, 4]
+  expect blip_builds([100, 100, 150, 100, 100, 200, 150, 100]) == [2, 5, 6]
+}
+
+test "one fast build soon after a jump doesn't hide where it began" {
+  expect blip_builds([100, 100, 150, 150, 150, 100, 150, 150, 150]) == [5]
+}
+
+test "a short level is kept if the shader stays slower after it" {
+  time = each(120, 200)
+  expect blip_builds([100, 100, time, time, time, 140, 140, 140]).is_empty()
+}
+
+test "a spike is kept while unasked builds may show that it lasted" {
+  times = [100, 0, 0, 150, 0, 0, 100]
+  expect blip_builds(times, unasked: [1, 2, 4, 5]).is_empty()
+  expect blip_builds(times) == [3]
+}
