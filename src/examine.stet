@@ -1,0 +1,176 @@
+// Decides what one series shows, and which further reports would settle its doubts.
+import ./coverage { Coverage, Probe }
+import ./history { Measurement, median_time }
+import ./levels { estimate_noise, log_time, plausible_splits }
+import ./shape { Criteria, Shape, without_blips }
+import ./slowdown { Range, Slowdown, establish, is_slower, min_builds }
+
+// The most measurements that are weighed on each side of a jump.
+const window_size = 32
+
+// How many standard errors a jump has to be. It's high, since thousands of series are tried.
+const min_standard_errors = 5.0
+
+// A median's standard error is this many times a mean's.
+const median_error_ratio = 1.25
+
+// A run of slow builds isn't believed if a series' spikes would line up like that more often.
+const max_chance_of_spikes = 0.0001
+
+// A rise that the archive has too few results to confirm or to dismiss.
+pub data Undecided { suspects: Range, before: List<Measurement>, after: List<Measurement> }
+
+// The slowdowns and the undecided rises are final only when there are no probes.
+pub data Findings {
+  slowdowns: List<Slowdown> = [],
+  undecided: List<Undecided> = [],
+  probes: List<Probe> = [],
+}
+
+type Verdict = no_slowdown | slowed(Slowdown) | undecided(Undecided) | needs(Probe)
+
+type Examination {
+  shape: Shape,
+  noise: F64,           // for finding levels
+  cautious_noise: F64,  // for believing them, which allows for an estimate from few measurements
+  blip_rate: F64,
+  coverage: read Coverage,
+  criteria: Criteria,
+}
+
+pub fn examine(series: [Measurement], coverage: Coverage, criteria: Criteria) -> Findings {
+  var findings = Findings {}
+  if series.size < 2 { return findings }
+
+  // Without a floor, a very steady shader would get a new level for each trifling change.
+  noise_floor = criteria.log_rise() / 6.0
+  measured_noise = estimate_noise(series)
+  noise = max(measured_noise, noise_floor)
+  shape = without_blips(series, noise, coverage, criteria)
+  examination = Examination {
+    shape,
+    noise,
+    cautious_noise: max(measured_noise * (1.0 + 8.0 / F64(series.size)), noise_floor),
+    blip_rate: F64(series.size - shape.series.size) / F64(series.size),
+    coverage,
+    criteria,
+  }
+
+  for index in 1..shape.levels.size {
+    match examination.judge_change(index) {
+      :no_slowdown => {}
+      :slowed(slowdown) => findings.slowdowns.push(slowdown)
+      :undecided(rise) => findings.undecided.push(rise)
+      :needs(probe) => findings.probes.push(probe)
+    }
+  }
+
+  findings
+}
+
+// Judges the change into the level at `index`. Narrowing costs the most downloads, so it waits
+// until the rise is known to be lasting and more than noise.
+fn Examination.judge_change(self, index: Size) -> Verdict {
+  split = @shape.levels[index].start
+  start = max(@shape.levels[index - 1].start, split - window_size)
+  end = min(@shape.levels[index].end, split + window_size)
+  before = @shape.series[start..split]
+  after = @shape.series[split..end]
+  if not @deserves_a_look(before, after) { return :no_slowdown }
+  if (@duration_probe(index) else @duration_probe(index - 1)) is some(probe) {
+    return :needs(probe)
+  }
+
+  if not @stands_out(before, after) { return @strengthen(start, split, end) }
+
+  (first_split, last_split) = plausible_splits(
+    @shape.series[start..end],
+    before.size,
+    median_time(before),
+    median_time(after),
+    @noise,
+  )
+  fast = @shape.series[start..start + first_split]
+  slow = @shape.series[start + last_split..end]
+  if @narrowing_probe(fast, slow) is some(probe) { return :needs(probe) }
+  :slowed(establish(fast, slow, @criteria.min_rise) else return @strengthen(start, split, end))
+}
+
+// One or two measurements can understate a rise, so half the minimum is enough to ask for more.
+fn Examination.deserves_a_look(self, before: [Measurement], after: [Measurement]) -> Bool {
+  if min(before.size, after.size) >= min_builds { return @is_large(before, after) }
+  log_rise(before, after) >= @criteria.log_rise() / 2.0
+}
+
+fn Examination.is_large(self, before: [Measurement], after: [Measurement]) -> Bool {
+  is_slower(median_time(after), median_time(before), @criteria.min_rise)
+}
+
+fn Examination.stands_out(self, before: [Measurement], after: [Measurement]) -> Bool {
+  spread = (1.0 / F64(before.size) + 1.0 / F64(after.size)).sqrt()
+  standard_error = median_error_ratio * @cautious_noise * spread
+  min(before.size, after.size) >= min_builds
+    and log_rise(before, after) >= min_standard_errors * standard_error
+    and @blip_rate.pow(F64(after.size)) <= max_chance_of_spikes
+}
+
+fn log_rise(before: [Measurement], after: [Measurement]) -> F64 {
+  log_time(median_time(after)) - log_time(median_time(before))
+}
+
+// A peak or a dip that isn't yet known to have lasted needs a closer look at its ends.
+fn Examination.duration_probe(self, index: Size) -> Probe? {
+  level = @shape.levels[index]
+  span = @shape.series[level.end - 1].build - @shape.series[level.start].build + 1
+  if span >= @criteria.lasting or not @shape.is_detour(index, @criteria) { return none }
+
+  [level.start, level.end]
+    .filter_map(position => widest_gap(@shape.series[position - 1..position + 1], @coverage))
+    .max_by(probe => probe.end - probe.start)
+}
+
+// Asks for another measurement, on the side that has fewer if it can. If nothing more could help,
+// the rise stays undecided.
+fn Examination.strengthen(self, start: Size, split: Size, end: Size) -> Verdict {
+  before = @shape.series[start..split]
+  after = @shape.series[split..end]
+  sides = [(start, split), (split, end)].sorted_by(((from, to)) => to - from)
+  for (from, to) in sides {
+    if to - from >= window_size { break }
+
+    // A side may reach into the gaps next to it.
+    reach = @shape.series[max(from - 1, 0)..min(to + 1, @shape.series.size)]
+    if widest_gap(reach, @coverage) is some(probe) { return :needs(probe) }
+    if to - from < min_builds { break }
+  }
+
+  if not @is_large(before, after) { return :no_slowdown }
+  suspects = Range { first: @shape.series[split - 1].build + 1, last: @shape.series[split].build }
+  :undecided(Undecided { suspects, before: copy before, after: copy after })
+}
+
+// Bisects the suspect builds. Then it fills in the nearest few on each side, since one stray
+// measurement on the way may have sent the bisection to the wrong place.
+fn Examination.narrowing_probe(self, fast: [Measurement], slow: [Measurement]) -> Probe? {
+  @coverage.bisect(fast[fast.size - 1].build + 1, slow[0].build)
+    else neighbor_probe(fast.last_items(min_builds), slow.first_items(min_builds), @coverage)
+}
+
+fn neighbor_probe(fast: [Measurement], slow: [Measurement], coverage: Coverage) -> Probe? {
+  if coverage.bisect(slow[0].build, slow[slow.size - 1].build) is some(probe) {
+    return Probe { ..probe, aim: probe.start }
+  }
+
+  probe = try coverage.bisect(fast[0].build, fast[fast.size - 1].build)
+  Probe { ..probe, aim: probe.end - 1 }
+}
+
+// Returns a probe for the widest gap between these measurements that has builds left to ask about.
+fn widest_gap(series: [Measurement], coverage: Coverage) -> Probe? {
+  var gaps = List<Probe>()
+  for i in 1..series.size {
+    if coverage.bisect(series[i - 1].build + 1, series[i].build) is some(gap) { gaps.push(gap) }
+  }
+
+  gaps.max_by(gap => gap.end - gap.start)
+}

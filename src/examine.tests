@@ -1,0 +1,57 @@
+import ./samples { coverage_of, series_of }
+
+// A time of 0 is a build without results, and -1 is one that hasn't been asked about.
+fn findings_of(times: [Int]) -> Findings {
+  unasked = List.filled_by(times.size, build => build).filter(build => times[build] < 0)
+  series = series_of(times.map(time => max(time, 0)))
+  examine(series, coverage_of(times, unasked), Criteria { min_rise: 5, lasting: 5 })
+}
+
+fn suspects(times: [Int]) -> List<(Size, Size)> {
+  findings = findings_of(times)
+  expect findings.probes.is_empty()
+  findings.slowdowns.map(slowdown => (slowdown.suspects().first, slowdown.suspects().last))
+}
+
+fn aims(times: [Int]) -> List<Size> { findings_of(times).probes.map(probe => probe.aim) }
+
+test suspects {
+  [100, 100, 100, 120, 120, 120]                     => [(3, 3)]
+  [100, 100, 100, 0, 0, 120, 120, 120]               => [(3, 5)]
+  [100, 100, 100, 120, 120, 120, 150, 150, 150]      => [(3, 3), (6, 6)]
+  [100, 100, 100, 120, 120, 120, 120, 120, 100, 100] => [(3, 3)]
+  [100, 100, 100, 120, 120, 120, 120, 100, 100, 100] => []
+  [100, 100, 100, 104, 104, 104]                     => []
+  [120, 120, 120, 100, 100, 100]                     => []
+  [100, 100, 100, 100, 100, 50, 100, 100, 100, 100]  => []
+  [100, 115, 90, 108, 120, 98, 125, 110]             => []
+}
+
+test "a build that fits neither side widens the range" {
+  expect suspects([100, 100, 100, 100, 100, each(120, 300), 150, 150, 150, 150, 150]) == [(5, 6)]
+}
+
+test "a rise in the newest one or two builds is undecided" {
+  findings = findings_of([100, 100, 100, 100, 100, each(100, 150), 150])
+  expect findings.slowdowns.is_empty() and findings.undecided.size == 1
+}
+
+test "a shader that often spikes needs more than three slow builds" {
+  spiky: List<Int> = [100, 100, 100, 100, 100, 150, 100, 100, 100, 100, 100, 100, 100]
+  expect suspects(spiky + [150, 150, 150]).is_empty()
+  expect suspects(spiky + [150, 150, 150, 150]) == [(13, 13)]
+}
+
+test "it bisects a jump, and then checks the builds on each side" {
+  expect aims([100, 100, 100, -1, -1, -1, 120, 120, 120]) == [4]
+  expect findings_of([100, 100, 100, 120, -1, -1, 120, 120]).probes
+    == [Probe { start: 3, end: 7, aim: 3 }]
+  expect findings_of([100, 100, -1, -1, 100, 120, 120, 120]).probes
+    == [Probe { start: 0, end: 4, aim: 3 }]
+}
+
+test "it looks beside a spike only while the spike may have lasted" {
+  steady: List<Int> = [100, 100, 100, 100, 100]
+  expect aims(steady + [-1, -1, -1, 150, -1] + steady) == [6]
+  expect aims(steady + [-1, -1, 150, -1] + steady).is_empty()
+}
