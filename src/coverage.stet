@@ -6,6 +6,8 @@ pub type Status = unasked | missing | reported
 // A wish for one more report from the builds in `start..end`, as near to `aim` as possible.
 pub data Probe { start: Size, end: Size, aim: Size } where start <= aim < end
 
+pub fn Probe.covers(self, build: Size) -> Bool { @start <= build < @end }
+
 // Builds are numbered from 0, oldest first.
 pub type Coverage { pub readonly statuses: List<Status> }
 
@@ -31,6 +33,18 @@ pub fn Coverage.next_build(self, probe: Probe) -> Size? {
   }
 
   probe.aim + try later
+}
+
+// Returns the builds to download for these probes. The narrowest choose first, and a wider one
+// makes do with any of their builds that it covers.
+pub fn Coverage.plan(self, probes: [Probe]) -> List<Size> {
+  var builds = List<Size>()
+  for probe in probes.sorted_by(probe => probe.end - probe.start) {
+    if builds.any(build => probe.covers(build)) { continue }
+    builds.push(@next_build(probe) else continue)
+  }
+
+  builds
 }
 
 // Returns a probe for the middle of `start..end`, or none if there's nothing left there to ask for.

@@ -8,6 +8,11 @@ import ./slowdown { Range, Slowdown, establish, is_slower, min_builds }
 // The most measurements that are weighed on each side of a jump.
 const window_size = 32
 
+// How many measurements the noise is estimated from, if the archive has them. A high estimate gets
+// more, since a few jumps in a short series look like noise.
+const steady_series_size = 8
+const noisy_series_size = 24
+
 // How many standard errors a jump has to be. It's high, since thousands of series are tried.
 const min_standard_errors = 5.0
 
@@ -39,13 +44,20 @@ type Examination {
 }
 
 pub fn examine(series: [Measurement], coverage: Coverage, criteria: Criteria) -> Findings {
-  var findings = Findings {}
-  if series.size < 2 { return findings }
+  require not series.is_empty()
+
+  var findings = Findings { probes: edge_probes(series, coverage, criteria) }
+  if series.size == 1 { return findings }
 
   // Without a floor, a very steady shader would get a new level for each trifling change.
   noise_floor = criteria.log_rise() / 6.0
   measured_noise = estimate_noise(series)
   noise = max(measured_noise, noise_floor)
+  wanted_size = if measured_noise > noise_floor { noisy_series_size } else { steady_series_size }
+  if series.size < wanted_size and widest_gap(series, coverage) is some(probe) {
+    findings.probes.push(probe)
+  }
+
   shape = without_blips(series, noise, coverage, criteria)
   examination = Examination {
     shape,
@@ -66,6 +78,36 @@ pub fn examine(series: [Measurement], coverage: Coverage, criteria: Criteria) ->
   }
 
   findings
+}
+
+// A series breaks off where its source or its setup changes, and nothing beyond can be compared
+// with it. So a slowdown just before the break shows only if we find where the break is.
+fn edge_probes(series: [Measurement], coverage: Coverage, criteria: Criteria) -> List<Probe> {
+  var probes = List<Probe>()
+  for i, measurement in series {
+    build = measurement.build
+    if is_break(series, i, criteria)
+        and coverage.report_before(build) is some(other)
+        and (i == 0 or series[i - 1].build < other)
+        and coverage.bisect(other + 1, build) is some(probe) {
+      probes.push(probe)
+    }
+
+    if is_break(series, i + 1, criteria)
+        and coverage.report_after(build) is some(other)
+        and (i + 1 == series.size or other < series[i + 1].build)
+        and coverage.bisect(build + 1, other) is some(probe) {
+      probes.push(probe)
+    }
+  }
+
+  probes
+}
+
+// Returns whether this position is at an end, or follows a gap that could hide a lasting slowdown.
+fn is_break(series: [Measurement], position: Size, criteria: Criteria) -> Bool {
+  if position == 0 or position == series.size { return true }
+  series[position].build - series[position - 1].build > criteria.lasting
 }
 
 // Judges the change into the level at `index`. Narrowing costs the most downloads, so it waits

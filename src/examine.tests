@@ -43,10 +43,10 @@ test "a shader that often spikes needs more than three slow builds" {
 }
 
 test "it bisects a jump, and then checks the builds on each side" {
-  expect aims([100, 100, 100, -1, -1, -1, 120, 120, 120]) == [4]
-  expect findings_of([100, 100, 100, 120, -1, -1, 120, 120]).probes
+  expect aims([100, 100, 100, 100, -1, -1, -1, 120, 120, 120, 120]) == [5]
+  expect findings_of([100, 100, 100, 120, -1, -1, 120, 120, 120, 120]).probes
     == [Probe { start: 3, end: 7, aim: 3 }]
-  expect findings_of([100, 100, -1, -1, 100, 120, 120, 120]).probes
+  expect findings_of([100, 100, -1, -1, 100, 120, 120, 120, 120, 120]).probes
     == [Probe { start: 0, end: 4, aim: 3 }]
 }
 
@@ -54,4 +54,15 @@ test "it looks beside a spike only while the spike may have lasted" {
   steady: List<Int> = [100, 100, 100, 100, 100]
   expect aims(steady + [-1, -1, -1, 150, -1] + steady) == [6]
   expect aims(steady + [-1, -1, 150, -1] + steady).is_empty()
+}
+
+test "a series with few measurements asks for more" {
+  expect aims([100, -1, 100, -1, -1, -1, 100]) == [4]
+}
+
+test "it looks for the ends of a series that other reports don't have" {
+  // Builds 0 and 8 have reports, but of another source.
+  coverage = coverage_of([100; 9], unasked: [1, 2, 3, 5, 6, 7])
+  findings = examine(series_of([0, 0, 0, 0, 100]), coverage, Criteria { min_rise: 5, lasting: 5 })
+  expect findings.probes.map(probe => probe.aim) == [2, 6]
 }

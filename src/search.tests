@@ -1,0 +1,140 @@
+// These tests search made-up archives whose slowdowns are known.
+import random
+import ./report { Run, Timing }
+import ./samples { jittered }
+
+const defaults = Criteria { min_rise: 5, lasting: 23 }
+
+fn timing(name: Str, time: Int, source: report.SourceId = "s1") -> Timing {
+  Timing { name, source, nanoseconds: [time] }
+}
+
+fn report_on(gpu: Str, shaders: List<Timing>) -> Report? {
+  Report { build: "", runs: [Run { setup: Map.of_pairs([("gpu", "{gpu}")]), shaders }] }
+}
+
+fn water(time: Int, source: report.SourceId = "s1", gpu: Str = "A") -> Report? {
+  report_on(gpu, [timing("water", time, source)])
+}
+
+fn Outcome.ranges(self) -> List<(Size, Size)> {
+  @slowed.map(slowed => (slowed.slowdown.suspects().first, slowed.slowdown.suspects().last))
+}
+
+fn Outcome.downloads(self) -> Int { @coverage.count(:reported) }
+
+test "a steady history costs only the survey" {
+  outcome = run(1000, defaults, _ => water(100))
+  expect outcome.ranges().is_empty() and outcome.downloads() == 45
+}
+
+test "a jump is pinned to its build, wherever it is, with few more downloads" {
+  culprit = each(3..198)
+  outcome = run(200, defaults, build => water(if build < culprit { 100 } else { 105 }))
+  expect outcome.ranges() == [(culprit, culprit)]
+  expect outcome.downloads() <= 20
+}
+
+test "a slowdown that was fixed is found if it lasted, and only then" {
+  (start, length) = (each(50..75), each(1, 2, 3, 22, 23, 60))
+  outcome = run(400, defaults, build => water(if 0 <= build - start < length { 130 } else { 100 }))
+  expect outcome.ranges() == if length >= 23 { [(start, start)] } else { List<(Size, Size)>() }
+}
+
+test "a spike doesn't draw the blame from a later jump" {
+  spike = each(40..58)
+  outcome =
+    run(400, defaults, build => water(if build == spike or build >= 60 { 130 } else { 100 }))
+  expect outcome.ranges() == [(60, 60)]
+}
+
+type Culprit = Int where 3 <= it <= 96
+
+test "the range is from the last fast result to the first slow one" (
+  culprit: Culprit,
+  seed: u32,
+  hole_size: u8,
+) {
+  var rng = random.new(seed)
+  hole = rng.below(100)
+  present = List.filled_by(100, build => {
+    build < 3 or build > 96 or (rng.chance(0.7) and not (0 <= build - hole < hole_size))
+  })
+
+  outcome = run(100, defaults, build => {
+    if present[build] {
+      water(if build < culprit { 100 } else { 130 })
+    } else {
+      none
+    }
+  })
+
+  var first = Int(culprit), last = Int(culprit)
+  while not present[first - 1] { first -= 1 }
+  while not present[last] { last += 1 }
+  expect outcome.ranges() == [(first, last)]
+}
+
+test "a new source or a new setup isn't a slowdown" {
+  changed = each(water(200, source: "s2"), water(200, gpu: "B"))
+  outcome = run(200, defaults, build => if build < 80 { water(100) } else { changed })
+  expect outcome.ranges().is_empty() and outcome.doubtful.is_empty()
+}
+
+test "a slowdown is found just before or after the source changes" {
+  outcome = run(200, defaults, build => match build {
+    0..=76 => water(100)
+    77..=79 => water(120)
+    80..=82 => water(50, source: "s2")
+    else => water(60, source: "s2")
+  })
+
+  expect outcome.ranges() == [(77, 77), (83, 83)]
+}
+
+test "when two setups take turns, neither can blame a single build" {
+  outcome = run(200, defaults, build => {
+    usual = if build < 80 { 100 } else { 130 }
+    if build % 2 == 0 { water(usual) } else { water(usual * 3, gpu: "B") }
+  })
+
+  expect outcome.ranges().sorted() == [(79, 80), (80, 81)]
+}
+
+test "a slow creep isn't a jump" {
+  expect run(500, defaults, build => water(100_000 + 150 * build)).ranges().is_empty()
+}
+
+// Shaders 0 to 9 get 20% slower at build 333. One timing in a hundred is a spike, and one build in
+// ten has no results.
+fn noisy_report(seed: Int, build: Size, noise: F64) -> Report? {
+  var rng = random.stream(seed, build)
+  if rng.chance(0.1) { return none }
+  report_on("A", List.filled_by(100, shader => {
+    usual = if shader < 10 and build >= 333 { 120_000 } else { 100_000 }
+    spike = if rng.chance(0.01) { 2 } else { 1 }
+    timing("{shader}", jittered(edit rng, usual * spike, noise))
+  }))
+}
+
+test "in noise, spikes and missing builds, it finds the real slowdowns and no others" {
+  (seed, noise) = (each(0..5), each(0.005, 0.02, 0.04))
+  outcome = run(1000, defaults, build => noisy_report(seed, build, noise))
+  expect outcome.slowed.map(slowed => slowed.subject.shader) == List.filled_by(10, i => "{i}")
+  expect outcome.ranges().all(((first, last)) => first <= 333 <= last and last - first < 10)
+  expect outcome.downloads() < 200
+}
+
+type Stretch = Int where 1 <= it <= 6
+
+test "any timings at all end in an answer that keeps the rules" (stretches: List<(u8, Stretch)>) {
+  times = stretches.flat_map(((time, length)) => List.filled(length, time))
+  criteria = Criteria { min_rise: 5, lasting: 3 }
+  outcome =
+    run(times.size, criteria, build => if times[build] == 0 { none } else { water(times[build]) })
+  for (first, last) in outcome.ranges() {
+    expect times[first - 1] != 0 and times[last] != 0
+    fastest = times[..first].filter(time => time != 0).min() else panic("one was measured")
+    expect times[last..].count(time => time > fastest) >= 3
+  }
+}
