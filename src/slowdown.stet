@@ -52,3 +52,9 @@ pub fn Slowdown.suspects(self) -> Range {
 pub fn Slowdown.time_before(self) -> Nanoseconds { median_time(@before) }
 
 pub fn Slowdown.time_after(self) -> Nanoseconds { median_time(@after) }
+
+pub fn Slowdown.percent(self) -> F64 { percent_change(@time_before(), @time_after()) }
+
+pub fn percent_change(from: Nanoseconds, to: Nanoseconds) -> F64 {
+  100.0 * F64(to - from) / F64(from)
+}

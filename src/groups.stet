@@ -1,0 +1,37 @@
+// Groups the shaders that slowed together.
+import ./search { Slowed }
+import ./slowdown { Range }
+
+// `members` slowed in exactly this range. Noise or missing results gave the `possible_members`
+// other ranges that overlap it, so they're kept apart, and are no evidence against these builds.
+pub data Group { suspects: Range, members: List<Slowed>, possible_members: List<Slowed> = [] }
+
+// Returns the groups in build order, each with its worst slowdown first.
+pub fn group(all_slowed: [Slowed]) -> List<Group> {
+  var groups = List<Group>()
+  for slowed in all_slowed.sorted_by(slowed => rank(slowed)) { place(edit groups, slowed) }
+  groups.sort_by(each_group => (each_group.suspects.first, each_group.suspects.last))
+  groups
+}
+
+// The narrowest ranges come first, so that they found the groups.
+fn rank(slowed: Slowed) -> (Int, F64) {
+  (slowed.slowdown.suspects().size(), -slowed.slowdown.percent())
+}
+
+// A range that overlaps several groups could belong to any of them, so it starts its own.
+fn place(edit groups: List<Group>, slowed: Slowed) {
+  suspects = slowed.slowdown.suspects()
+  if groups.find_where(other => other.suspects == suspects) is some(index) {
+    groups[index].members.push(slowed)
+  } else if only_overlap(groups, suspects) is some(index) {
+    groups[index].possible_members.push(slowed)
+  } else {
+    groups.push(Group { suspects, members: [slowed] })
+  }
+}
+
+fn only_overlap(groups: [Group], suspects: Range) -> Size? {
+  index = try groups.find_where(other => other.suspects.overlaps(suspects))
+  if groups[index + 1..].any(other => other.suspects.overlaps(suspects)) { none } else { index }
+}

@@ -1,0 +1,44 @@
+import ./report { Subject }
+import ./samples { series_of }
+
+fn slowed_in(shader: Str, first: Int, last: Int, time: Int = 120) -> Slowed {
+  series = series_of(List.filled(first, 100) + List.filled(last - first, 0) + [time, time, time])
+  found = slowdown.establish(series[..first], series[first..], 5) else panic("it's a clear jump")
+  subject = Subject { setup: [], shader, source: "s1" }
+  Slowed { subject, slowdown: found, latest: series[series.size - 1] }
+}
+
+fn names(members: [Slowed]) -> Text { members.map(slowed => slowed.subject.shader).join(" ") }
+
+fn summary(all_slowed: [Slowed]) -> List<Text> {
+  group(all_slowed).map(found => {
+    range = "{found.suspects.first}-{found.suspects.last}"
+    "{range}: {names(found.members)} ({names(found.possible_members)})"
+  })
+}
+
+test "shaders with the same range are one group, worst first" {
+  all_slowed = [slowed_in("a", 9, 9), slowed_in("b", 4, 6), slowed_in("c", 9, 9, time: 200)]
+  expect summary(all_slowed) == ["4-6: b ()", "9-9: c a ()"]
+}
+
+test "a wider range may belong to the one group that it overlaps" {
+  expect summary([slowed_in("a", 4, 9), slowed_in("b", 9, 9)]) == ["9-9: b (a)"]
+}
+
+test "a range that overlaps two groups joins neither" {
+  all_slowed = [slowed_in("a", 4, 9), slowed_in("b", 5, 5), slowed_in("c", 8, 8)]
+  expect summary(all_slowed) == ["4-9: a ()", "5-5: b ()", "8-8: c ()"]
+}
+
+type Position = Int where 3 <= it <= 9
+
+test "each slowdown is in exactly one group" (ranges: List<(Position, Position)>) {
+  all_slowed = List.filled_by(ranges.size, i => {
+    (a, b) = ranges[i]
+    slowed_in("{i}", min(a, b), max(a, b))
+  })
+
+  placed = group(all_slowed).flat_map(found => found.members + found.possible_members)
+  expect placed.size == all_slowed.size and all_slowed.all(slowed => placed.has(slowed))
+}
