@@ -1,0 +1,87 @@
+// The outcome of a search, for a person to read. `builds` has the id of each build.
+import printf
+import ./groups { Group }
+import ./history { Measurement, median_time }
+import ./report { Nanoseconds, Subject }
+import ./search { Outcome, Slowed }
+import ./slowdown { Range, min_builds, percent_change }
+
+pub fn render(outcome: Outcome, builds: [Text]) -> Text {
+  var lines = List<Text>()
+  for group in groups.group(outcome.slowed) { lines.append(group_lines(group, builds)) }
+  if outcome.slowed.is_empty() { lines.extend(["No lasting slowdown was found.", ""]) }
+
+  if not outcome.doubtful.is_empty() {
+    lines.push("Undecided, for lack of results:")
+    for doubtful in outcome.doubtful {
+      rise = doubtful.rise
+      change = change_text(doubtful.subject, rise.before, rise.after)
+      counts = "{rise.before.size.with_noun("build", "builds")} before, {rise.after.size} after"
+      lines.push("  {change} by {builds[rise.after[0].build]}, with {counts}")
+    }
+
+    lines.push("")
+  }
+
+  lines.append(summary_lines(outcome, builds))
+
+  // Names and ids come from the servers, and mustn't be able to forge a line or drive the terminal.
+  lines.map(line => printf.replace_control_chars(line) + "\n").join("")
+}
+
+fn group_lines(group: Group, builds: [Text]) -> List<Text> {
+  shader_count = Set.of(group.members.map(slowed => slowed.subject.shader)).size
+  shaders = shader_count.with_noun("shader", "shaders")
+  var lines: List<Text> = ["{shaders} slowed at {range_text(group.suspects, builds)}:"]
+  for slowed in group.members { lines.append(evidence_lines(slowed, builds)) }
+  for slowed in group.possible_members {
+    lines.push(" Perhaps with them, at {range_text(slowed.slowdown.suspects(), builds)}:")
+    lines.append(evidence_lines(slowed, builds))
+  }
+
+  lines + [""]
+}
+
+fn range_text(range: Range, builds: [Text]) -> Text {
+  if range.first == range.last { return "build {builds[range.first]}" }
+  "one of the {range.size()} builds from {builds[range.first]} to {builds[range.last]}"
+}
+
+fn evidence_lines(slowed: Slowed, builds: [Text]) -> List<Text> {
+  (before, after) = (slowed.slowdown.before, slowed.slowdown.after)
+  [
+    "  {change_text(slowed.subject, before, after)}",
+    "    before: {measurements_text(before.last_items(min_builds), builds)}",
+    "    after:  {measurements_text(after.first_items(min_builds), builds)}",
+    "    latest: {measurements_text([slowed.latest], builds)}",
+  ]
+}
+
+fn change_text(subject: Subject, before: [Measurement], after: [Measurement]) -> Text {
+  setup = subject.setup.map(((name, value)) => "{name}={value}").join(", ")
+  (from, to) = (median_time(before), median_time(after))
+  change = "{time_text(from)} -> {time_text(to)} (+{percent_change(from, to).to_fixed(1)}%)"
+  "{subject.shader} (source {subject.source}) on {setup}: {change}"
+}
+
+fn measurements_text(series: [Measurement], builds: [Text]) -> Text {
+  series.map(measured => "{builds[measured.build]} {time_text(measured.time)}").join(", ")
+}
+
+fn time_text(time: Nanoseconds) -> Text {
+  match time {
+    1..=9_999 => "{time} ns"
+    10_000..=9_999_999 => "{(F64(time) / 1e3).to_fixed(1)} us"
+    else => "{(F64(time) / 1e6).to_fixed(1)} ms"
+  }
+}
+
+fn summary_lines(outcome: Outcome, builds: [Text]) -> List<Text> {
+  reports = outcome.coverage.count(:reported).with_noun("report", "reports")
+  missing = outcome.coverage.count(:missing).with_noun("build", "builds")
+  [
+    "Searched {builds.size.with_noun("build", "builds")}, {builds[0]} to {builds[builds.size - 1]}.",
+    "Used {reports}, and came across {missing} without results.",
+    "Followed {outcome.series_count} series, {outcome.short_series_count} of them too short to judge.",
+  ]
+}
