@@ -28,7 +28,7 @@ pub fn Report.samples_by_subject(self) -> Map<Subject, List<Nanoseconds>> {
     setup = run.sorted_setup()
     for timing in run.shaders {
       if timing.nanoseconds.is_empty() { continue }
-      subject = Subject { setup, shader: timing.name, source: timing.source }
+      subject = Subject { setup: copy setup, shader: timing.name, source: timing.source }
       pooled.get_or_insert(subject, []).extend(timing.nanoseconds)
     }
   }
