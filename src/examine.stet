@@ -3,7 +3,7 @@ import ./coverage { Coverage, Probe }
 import ./history { Measurement, median_time }
 import ./levels { estimate_noise, log_time, plausible_splits }
 import ./shape { Criteria, Shape, without_blips }
-import ./slowdown { Range, Slowdown, establish, is_slower, min_builds }
+import ./slowdown { Slowdown, establish, is_slower, min_builds }
 
 // The most measurements that are weighed on each side of a jump.
 const window_size = 32
@@ -23,7 +23,7 @@ const median_error_ratio = 1.25
 const max_chance_of_spikes = 0.0001
 
 // A rise that the archive has too few results to confirm or to dismiss.
-pub data Undecided { suspects: Range, before: List<Measurement>, after: List<Measurement> }
+pub data Undecided { before: List<Measurement>, after: List<Measurement> }
 
 // The slowdowns and the undecided rises are final only when there are no probes.
 pub data Findings {
@@ -187,8 +187,7 @@ fn Examination.strengthen(self, start: Size, split: Size, end: Size) -> Verdict 
   }
 
   if not @is_large(before, after) { return :no_slowdown }
-  suspects = Range { first: @shape.series[split - 1].build + 1, last: @shape.series[split].build }
-  :undecided(Undecided { suspects, before: copy before, after: copy after })
+  :undecided(Undecided { before: copy before, after: copy after })
 }
 
 // Bisects the suspect builds. Then it fills in the nearest few on each side, since one stray

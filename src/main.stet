@@ -8,6 +8,7 @@ import io
 import settings
 import ./archive { Archive }
 import ./build_server { BuildServer }
+import ./json_output
 import ./search { Outcome }
 import ./shape { BuildCount, Criteria }
 import ./slowdown { Percent, min_builds }
@@ -21,6 +22,7 @@ data Options {
   skip: List<Text> = [],     // treat this build as having no results
   min_rise: Percent = 5,     // the smallest slowdown to report
   lasting: BuildCount = 23,  // ignore a slowdown that's over in fewer builds than this
+  json: Bool,                // print JSON, with every measurement that was weighed
 }
 
 Options is cli.Cli {
@@ -80,7 +82,12 @@ fn run(options: Options) -> Bool {
   builds = chosen_builds(order, options)
   outcome = search_archive(reports, builds, options)
 
-  output = text_output.render(outcome, builds)
+  output = if options.json {
+    json_output.render(outcome, builds)
+  } else {
+    text_output.render(outcome, builds)
+  }
+
   io.write_stdout(output) catch e { fail Failure.no_answer("the output is incomplete: {e}") }
   not outcome.slowed.is_empty()
 }

@@ -94,6 +94,39 @@ test "the options choose the builds and what counts" {
   })
 }
 
+test "--json has the groups and their measurements" {
+  with_servers(() => {
+    result = run_command("--json --from b67 --to b74")
+    expect result.exit_code == 1
+    expect result.stdout
+      == `{"groups":[{"suspects":{"first":"b70","last":"b72","count":3},"slowed":[`
+        + `{"shader":"sky","source":"s1","setup":{"gpu":"A"},`
+        + `"suspects":{"first":"b70","last":"b72","count":3},`
+        + `"before":{"median_nanoseconds":1000,"measurements":[`
+        + `{"build":"b67","nanoseconds":1000,"samples":3},`
+        + `{"build":"b68","nanoseconds":1000,"samples":3},`
+        + `{"build":"b69","nanoseconds":1000,"samples":3}]},`
+        + `"after":{"median_nanoseconds":1200,"measurements":[`
+        + `{"build":"b72","nanoseconds":1200,"samples":3},`
+        + `{"build":"b73","nanoseconds":1200,"samples":3},`
+        + `{"build":"b74","nanoseconds":1200,"samples":3}]},`
+        + `"latest":{"build":"b74","nanoseconds":1200,"samples":3}}],"perhaps_slowed":[]}],`
+        + `"undecided":[],"summary":{"builds":8,"reports":6,"builds_without_results":2,`
+        + `"series":3,"series_too_short":0}}`
+        + "\n"
+  })
+}
+
+test "a rise in the two newest builds is undecided, and blames nothing" {
+  with_servers(() => {
+    result = run_command("--json --to b41")
+    output = json.parse(result.stdout)
+    expect result.exit_code == 0 and output.at("groups").json() == "[]"
+    expect output.at("undecided").item(0).at("shader").text() == "water"
+    expect not result.stdout.contains("suspects")
+  })
+}
+
 test "a mistake by the user exits with 2, and downloads nothing" {
   with_servers(() => {
     mistakes = [

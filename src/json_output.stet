@@ -1,0 +1,95 @@
+// The outcome of a search, for another program to read. `builds` has the id of each build.
+import json { Json }
+import ./groups
+import ./history { Measurement, median_time }
+import ./report { Nanoseconds, Subject }
+import ./search { Outcome, Slowed }
+import ./slowdown { Range }
+
+data Output is Json { groups: List<Group>, undecided: List<Change>, summary: Summary }
+
+data Group { suspects: Suspects, slowed: List<Change>, perhaps_slowed: List<Change> }
+data Suspects { first: Text, last: Text, count: Int }
+
+data Change {
+  shader: Text,
+  source: Text,
+  setup: Map<Text, Text>,
+  suspects: Suspects? = none,
+  before: Side,
+  after: Side,
+  latest: Point? = none,
+}
+
+data Side { median_nanoseconds: Nanoseconds, measurements: List<Point> }
+data Point { build: Text, nanoseconds: Nanoseconds, samples: Int }
+
+data Summary {
+  builds: Int,
+  reports: Int,
+  builds_without_results: Int,
+  series: Int,
+  series_too_short: Int,
+}
+
+pub fn render(outcome: Outcome, builds: [Text]) -> Text {
+  output = Output {
+    groups: groups.group(outcome.slowed).map(group => Group {
+      suspects: suspects_of(group.suspects, builds),
+      slowed: group.members.map(slowed => established_change(slowed, builds)),
+      perhaps_slowed: group.possible_members.map(slowed => established_change(slowed, builds)),
+    }),
+    undecided: outcome.doubtful.map(doubtful => {
+      change_of(doubtful.subject, doubtful.rise.before, doubtful.rise.after, builds)
+    }),
+    summary: Summary {
+      builds: builds.size,
+      reports: outcome.coverage.count(:reported),
+      builds_without_results: outcome.coverage.count(:missing),
+      series: outcome.series_count,
+      series_too_short: outcome.short_series_count,
+    },
+  }
+
+  json.encode(output) + "\n"
+}
+
+fn established_change(slowed: Slowed, builds: [Text]) -> Change {
+  Change {
+    ..change_of(slowed.subject, slowed.slowdown.before, slowed.slowdown.after, builds),
+    suspects: suspects_of(slowed.slowdown.suspects(), builds),
+    latest: point_of(slowed.latest, builds),
+  }
+}
+
+fn change_of(
+  subject: Subject,
+  before: [Measurement],
+  after: [Measurement],
+  builds: [Text],
+) -> Change {
+  Change {
+    shader: subject.shader,
+    source: subject.source,
+    setup: Map.of_pairs(subject.setup),
+    before: side_of(before, builds),
+    after: side_of(after, builds),
+  }
+}
+
+fn suspects_of(range: Range, builds: [Text]) -> Suspects {
+  Suspects { first: builds[range.first], last: builds[range.last], count: range.size() }
+}
+
+fn side_of(series: [Measurement], builds: [Text]) -> Side {
+  measurements = series.map(measurement => point_of(measurement, builds))
+  Side { median_nanoseconds: median_time(series), measurements }
+}
+
+fn point_of(measurement: Measurement, builds: [Text]) -> Point {
+  Point {
+    build: builds[measurement.build],
+    nanoseconds: measurement.time,
+    samples: measurement.sample_count,
+  }
+}
