@@ -41,9 +41,7 @@ pub fn find_levels(series: [Measurement], noise: F64) -> List<Level> {
   require noise > 0.0
 
   values = series.map(measurement => log_time(measurement.time) / noise)
-  var heights = values.map(value => (value * 2.0).round() / 2.0)
-  heights.sort_by(height => height)
-  heights.dedup()
+  heights = candidate_heights(values)
 
   // For each height, the best fit so far that ends at that height.
   var fits = List.filled(heights.size, Fit { cost: 0.0, last_start: 0 })
@@ -68,6 +66,21 @@ pub fn find_levels(series: [Measurement], noise: F64) -> List<Level> {
   }
 
   levels.reversed()
+}
+
+// Returns the heights near any value. They reach past the values, because a shader that flips
+// between two times has its level in the middle, where no measurement is.
+fn candidate_heights(values: [F64]) -> List<F64> {
+  nearest = sorted_without_repeats(values.map(value => (value * 2.0).round() / 2.0))
+  sorted_without_repeats(
+    nearest.flat_map(height => List.filled_by(5, step => height + F64(step - 2) / 2.0))
+  )
+}
+
+fn sorted_without_repeats(take heights: List<F64>) -> List<F64> {
+  heights.sort_by(height => height)
+  heights.dedup()
+  heights
 }
 
 data Fit { cost: F64, last_start: Size }

@@ -39,3 +39,9 @@ test "noise blurs where a jump happened" {
   expect plausible_splits(series, 4, 100, 110, 0.02) == (3, 5)
   expect plausible_splits(series, 4, 100, 110, 0.5) == (1, 7)
 }
+
+test "a shader that flips between two times holds one level" {
+  var rng = random.new(each(0..10))
+  series = series_of(List.filled_by(500, _ => if rng.chance(0.5) { 100 } else { 120 }))
+  expect find_levels(series, estimate_noise(series)).size == 1
+}
