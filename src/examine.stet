@@ -152,12 +152,19 @@ fn Examination.stands_out(self, before: [Measurement], after: [Measurement]) -> 
   spread = (1.0 / F64(before.size) + 1.0 / F64(after.size)).sqrt()
   standard_error = median_error_ratio * @cautious_noise * spread
   min(before.size, after.size) >= min_builds
-    and log_rise(before, after) >= min_standard_errors * standard_error
+    and cautious_rise(before, after) >= min_standard_errors * standard_error
     and @blip_rate.pow(F64(after.size)) <= max_chance_of_spikes
 }
 
 fn log_rise(before: [Measurement], after: [Measurement]) -> F64 {
   log_time(median_time(after)) - log_time(median_time(before))
+}
+
+// A median is the faster of two middle times, which would flatter a rise from a few earlier builds.
+// This starts from the slower.
+fn cautious_rise(before: [Measurement], after: [Measurement]) -> F64 {
+  times = before.map(measurement => measurement.time).sorted()
+  log_time(median_time(after)) - log_time(times[times.size / 2])
 }
 
 // A peak or a dip that isn't yet known to have lasted needs a closer look at its ends.

@@ -66,3 +66,9 @@ test "it looks for the ends of a series that other reports don't have" {
   findings = examine(series_of([0, 0, 0, 0, 100]), coverage, Criteria { min_rise: 5, lasting: 5 })
   expect findings.probes.map(probe => probe.aim) == [2, 6]
 }
+
+test "two fast builds among the first four aren't a baseline" {
+  var times: List<Int> = [1000, 980, 890, 860]
+  for _ in 0..10 { times.extend([1080, 1030, 980, 1030]) }
+  expect suspects(times).is_empty()
+}
