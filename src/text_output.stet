@@ -3,7 +3,7 @@ import printf
 import ./groups { Group }
 import ./history { Measurement, median_time }
 import ./report { Nanoseconds, Subject }
-import ./search { Outcome, Slowed }
+import ./search { Doubtful, Outcome, Slowed }
 import ./slowdown { Range, min_builds, percent_change }
 
 pub fn render(outcome: Outcome, builds: [Text]) -> Text {
@@ -11,18 +11,7 @@ pub fn render(outcome: Outcome, builds: [Text]) -> Text {
   for group in groups.group(outcome.slowed) { lines.append(group_lines(group, builds)) }
   if outcome.slowed.is_empty() { lines.extend(["No lasting slowdown was found.", ""]) }
 
-  if not outcome.doubtful.is_empty() {
-    lines.push("Undecided, for lack of results:")
-    for doubtful in outcome.doubtful {
-      rise = doubtful.rise
-      change = change_text(doubtful.subject, rise.before, rise.after)
-      counts = "{rise.before.size.with_noun("build", "builds")} before, {rise.after.size} after"
-      lines.push("  {change} by {builds[rise.after[0].build]}, with {counts}")
-    }
-
-    lines.push("")
-  }
-
+  lines.append(undecided_lines(outcome.doubtful, builds))
   lines.append(summary_lines(outcome, builds))
 
   // Names and ids come from the servers, and mustn't be able to forge a line or drive the terminal.
@@ -42,6 +31,32 @@ fn group_lines(group: Group, builds: [Text]) -> List<Text> {
   lines + [""]
 }
 
+// Among thousands of shaders, some always spike in the newest build. So a rise that rests on one
+// measurement is only counted.
+fn undecided_lines(all_doubtful: [Doubtful], builds: [Text]) -> List<Text> {
+  if all_doubtful.is_empty() { return [] }
+
+  var lines: List<Text> = ["Undecided, for lack of results:"], unlisted = 0
+  for doubtful in all_doubtful {
+    (before, after) = (doubtful.rise.before, doubtful.rise.after)
+    if before.size == 1 or after.size == 1 {
+      unlisted += 1
+      continue
+    }
+
+    change = change_text(doubtful.subject, before, after)
+    lines.push("  {change}, over {before.size} builds before and {after.size} after")
+    lines.extend(sides_lines(before, after, builds))
+  }
+
+  if unlisted > 0 {
+    rises = unlisted.with_noun("rise", "rises")
+    lines.push("  {rises} with just one measurement on a side, which --json lists")
+  }
+
+  lines + [""]
+}
+
 fn range_text(range: Range, builds: [Text]) -> Text {
   if range.first == range.last { return "build {builds[range.first]}" }
   "one of the {range.size()} builds from {builds[range.first]} to {builds[range.last]}"
@@ -49,11 +64,15 @@ fn range_text(range: Range, builds: [Text]) -> Text {
 
 fn evidence_lines(slowed: Slowed, builds: [Text]) -> List<Text> {
   (before, after) = (slowed.slowdown.before, slowed.slowdown.after)
+  var lines: List<Text> = ["  {change_text(slowed.subject, before, after)}"]
+  lines.extend(sides_lines(before, after, builds))
+  lines + ["    latest: {measurements_text([slowed.latest], builds)}"]
+}
+
+fn sides_lines(before: [Measurement], after: [Measurement], builds: [Text]) -> List<Text> {
   [
-    "  {change_text(slowed.subject, before, after)}",
     "    before: {measurements_text(before.last_items(min_builds), builds)}",
     "    after:  {measurements_text(after.first_items(min_builds), builds)}",
-    "    latest: {measurements_text([slowed.latest], builds)}",
   ]
 }
 
@@ -82,6 +101,6 @@ fn summary_lines(outcome: Outcome, builds: [Text]) -> List<Text> {
   [
     "Searched {builds.size.with_noun("build", "builds")}, {builds[0]} to {builds[builds.size - 1]}.",
     "Used {reports}, and came across {missing} without results.",
-    "Followed {outcome.series_count} series, {outcome.short_series_count} of them too short to judge.",
+    "Followed {outcome.series_count.with_commas()} series, {outcome.short_series_count.with_commas()} of them too short to judge.",
   ]
 }

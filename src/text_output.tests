@@ -25,6 +25,7 @@ test "a shader that wasn't measured before the blamed build is shown with its ow
     ("water", [100, 101, 99, 100, 120, 121, 119, 120]),
     ("fog", [50, 50, 50, 0, 75, 75, 75, 75]),
     ("sky", [10, 10, 10, 10, 10, 10, 10, 20]),
+    ("snow", [10, 10, 10, 10, 10, 10, 15, 15]),
     ("rain", [0, 0, 0, 0, 0, 0, 30, 30]),
   ]
   expect rendered(shaders) == """
@@ -40,11 +41,14 @@ test "a shader that wasn't measured before the blamed build is shown with its ow
         latest: b7 75 ns
 
     Undecided, for lack of results:
-      sky (source s1) on driver=1, gpu=A: 10 ns -> 20 ns (+100.0%) by b7, with 7 builds before, 1 after
+      snow (source s1) on driver=1, gpu=A: 10 ns -> 15 ns (+50.0%), over 6 builds before and 2 after
+        before: b3 10 ns, b4 10 ns, b5 10 ns
+        after:  b6 15 ns, b7 15 ns
+      1 rise with just one measurement on a side, which --json lists
 
     Searched 8 builds, b0 to b7.
     Used 8 reports, and came across 0 builds without results.
-    Followed 4 series, 1 of them too short to judge.
+    Followed 5 series, 1 of them too short to judge.
 
     """
 }
