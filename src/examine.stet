@@ -36,8 +36,7 @@ type Verdict = no_slowdown | slowed(Slowdown) | undecided(Undecided) | needs(Pro
 
 type Examination {
   shape: Shape,
-  noise: F64,           // for finding levels
-  cautious_noise: F64,  // for believing them, which allows for an estimate from few measurements
+  cautious_noise: F64,  // allows for an estimate from few measurements
   blip_rate: F64,
   coverage: read Coverage,
   criteria: Criteria,
@@ -61,7 +60,6 @@ pub fn examine(series: [Measurement], coverage: Coverage, criteria: Criteria) ->
   shape = without_blips(series, noise, coverage, criteria)
   examination = Examination {
     shape,
-    noise,
     cautious_noise: max(measured_noise * (1.0 + 8.0 / F64(series.size)), noise_floor),
     blip_rate: F64(series.size - shape.series.size) / F64(series.size),
     coverage,
@@ -123,14 +121,14 @@ fn Examination.judge_change(self, index: Size) -> Verdict {
     return :needs(probe)
   }
 
-  if not @stands_out(before, after) { return @strengthen(start, split, end) }
+  if not @stands_out(before, after, @noise_near(split)) { return @strengthen(start, split, end) }
 
   (first_split, last_split) = plausible_splits(
     @shape.series[start..end],
     before.size,
     median_time(before),
     median_time(after),
-    @noise,
+    @shape.noise,
   )
   fast = @shape.series[start..start + first_split]
   slow = @shape.series[start + last_split..end]
@@ -148,9 +146,16 @@ fn Examination.is_large(self, before: [Measurement], after: [Measurement]) -> Bo
   is_slower(median_time(after), median_time(before), @criteria.min_rise)
 }
 
-fn Examination.stands_out(self, before: [Measurement], after: [Measurement]) -> Bool {
+// A shader may have grown noisier than it was for most of its series.
+fn Examination.noise_near(self, split: Size) -> F64 {
+  start = max(split - window_size / 2, 0)
+  end = min(split + window_size / 2, @shape.series.size)
+  max(@cautious_noise, estimate_noise(@shape.series[start..end]))
+}
+
+fn Examination.stands_out(self, before: [Measurement], after: [Measurement], noise: F64) -> Bool {
   spread = (1.0 / F64(before.size) + 1.0 / F64(after.size)).sqrt()
-  standard_error = median_error_ratio * @cautious_noise * spread
+  standard_error = median_error_ratio * noise * spread
   min(before.size, after.size) >= min_builds
     and cautious_rise(before, after) >= min_standard_errors * standard_error
     and @blip_rate.pow(F64(after.size)) <= max_chance_of_spikes

@@ -68,7 +68,14 @@ test "it looks for the ends of a series that other reports don't have" {
 }
 
 test "two fast builds among the first four aren't a baseline" {
-  var times: List<Int> = [1000, 980, 890, 860]
-  for _ in 0..10 { times.extend([1080, 1030, 980, 1030]) }
+  var times: List<Int> = [960, 870, 960, 870]
+  for _ in 0..20 { times.extend([1090, 1030, 970, 1030]) }
+  expect suspects(times).is_empty()
+}
+
+test "a shader that has grown noisy isn't judged by its quiet past" {
+  var times = List.filled(200, 1000)
+  for _ in 0..10 { times.extend([1000, 1035, 1000, 965]) }
+  times.extend([1050, 1085, 1050, 1085, 1050])
   expect suspects(times).is_empty()
 }

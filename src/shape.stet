@@ -11,7 +11,7 @@ pub type BuildCount = Int where min_builds <= it <= 1_000_000
 // Returns `min_rise` as a difference between logarithms of times.
 pub fn Criteria.log_rise(self) -> F64 { (1.0 + F64(@min_rise) / 100.0).ln() }
 
-pub data Shape { series: List<Measurement>, levels: List<Level> }
+pub data Shape { series: List<Measurement>, levels: List<Level>, noise: F64 }
 
 pub fn without_blips(
   series: [Measurement],
@@ -21,7 +21,7 @@ pub fn without_blips(
 ) -> Shape {
   var kept = copy series
   loop {
-    shape = Shape { series: kept, levels: find_levels(kept, noise) }
+    shape = Shape { series: kept, levels: find_levels(kept, noise), noise }
     blips = shape.least_blips(coverage, criteria)
     if blips.is_empty() { return shape }
     for _, blip in reverse blips { kept.remove_range(blip.start, blip.end) }
@@ -63,7 +63,7 @@ pub fn Shape.is_detour(self, index: Size, criteria: Criteria) -> Bool {
 
   rise = @height(index) - @height(index - 1)
   net_rise = @height(index + 1) - @height(index - 1)
-  if net_rise >= criteria.log_rise() { return false }
+  if net_rise >= max(criteria.log_rise(), 2.0 * @noise) { return false }
   if rise > 0.0 { net_rise < rise / 2.0 } else { net_rise > rise }
 }
 

@@ -33,3 +33,10 @@ test "a spike is kept while unasked builds may show that it lasted" {
   expect blip_builds(times, unasked: [1, 2, 4, 5]).is_empty()
   expect blip_builds(times) == [3]
 }
+
+test "a peak that ends within the noise of where it began is a blip" {
+  times = [100, 100, 100, 200, 200, 200, 108, 108, 108]
+  criteria = Criteria { min_rise: 5, lasting: 5 }
+  expect without_blips(series_of(times), 0.05, coverage_of(times), criteria).series.size == 6
+  expect without_blips(series_of(times), 0.01, coverage_of(times), criteria).series.size == 9
+}
