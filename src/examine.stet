@@ -35,6 +35,7 @@ pub data Findings {
 type Verdict = no_slowdown | slowed(Slowdown) | undecided(Undecided) | needs(Probe)
 
 type Examination {
+  series: [Measurement],
   shape: Shape,
   cautious_noise: F64,  // allows for an estimate from few measurements
   blip_rate: F64,
@@ -59,6 +60,7 @@ pub fn examine(series: [Measurement], coverage: Coverage, criteria: Criteria) ->
 
   shape = without_blips(series, noise, coverage, criteria)
   examination = Examination {
+    series,
     shape,
     cautious_noise: max(measured_noise * (1.0 + 8.0 / F64(series.size)), noise_floor),
     blip_rate: F64(series.size - shape.series.size) / F64(series.size),
@@ -146,11 +148,12 @@ fn Examination.is_large(self, before: [Measurement], after: [Measurement]) -> Bo
   is_slower(median_time(after), median_time(before), @criteria.min_rise)
 }
 
-// A shader may have grown noisier than it was for most of its series.
+// A shader may have grown noisier than it was for most of its series. Much of that noise is then
+// taken for blips, so they're counted here.
 fn Examination.noise_near(self, split: Size) -> F64 {
-  start = max(split - window_size / 2, 0)
-  end = min(split + window_size / 2, @shape.series.size)
-  max(@cautious_noise, estimate_noise(@shape.series[start..end]))
+  middle = @series.partition_point(other => other.build < @shape.series[split].build)
+  nearby = @series[max(middle - window_size, 0)..min(middle + window_size, @series.size)]
+  max(@cautious_noise, estimate_noise(nearby))
 }
 
 fn Examination.stands_out(self, before: [Measurement], after: [Measurement], noise: F64) -> Bool {
