@@ -24,6 +24,13 @@ pub fn Coverage.count(self, wanted: Status) -> Int { @statuses.count(status => s
 // Returns the build to download for a probe, or none if it has asked about them all.
 pub fn Coverage.next_build(self, probe: Probe) -> Size? {
   require probe.end <= @statuses.size
+  claim if result is some(build) {
+    probe.start <= build < probe.end and @statuses[build] is :unasked
+  }
+
+  claim if result is none {
+    every build in probe.start..probe.end { @statuses[build] is not :unasked }
+  }
 
   earlier = @statuses[probe.start..probe.aim].find_last_where(status => status is :unasked)
   later = @statuses[probe.aim..probe.end].find(:unasked)
@@ -38,6 +45,12 @@ pub fn Coverage.next_build(self, probe: Probe) -> Size? {
 // Returns the builds to download for these probes. The narrowest choose first, and a wider one
 // makes do with any of their builds that it covers.
 pub fn Coverage.plan(self, probes: [Probe]) -> List<Size> {
+  // **No report is asked for twice.**
+  claim every build in result { build < @statuses.size and @statuses[build] is :unasked }
+  claim every i in 0..result.size {
+    every j in 0..i { result[i] != result[j] }
+  }
+
   var builds = List<Size>()
   for probe in probes.sorted_by(probe => probe.end - probe.start) {
     if builds.any(build => probe.covers(build)) { continue }

@@ -12,6 +12,9 @@ pub fn History.new() -> History { History {} }
 // Returns the middle time. Of two it takes the faster, so that one slow sample can't decide it.
 pub fn median(times: [Nanoseconds]) -> Nanoseconds {
   require not times.is_empty()
+  claim times.has(result)
+  claim 2 * times.count(time => time <= result) >= times.size
+  claim 2 * times.count(time => time >= result) > times.size
 
   times.sorted()[(times.size - 1) / 2]
 }

@@ -21,8 +21,24 @@ pub data Subject { setup: Setup, shader: Text, source: Text }
 
 fn Run.sorted_setup(self) -> Setup { @setup.map((name, value) => (name, value)).sorted() }
 
+spec fn Report.has_sample(self, subject: Subject, sample: Nanoseconds) -> Bool {
+  any run in @runs {
+    run.sorted_setup() == subject.setup and any timing in run.shaders {
+      timing.name == subject.shader
+        and timing.source == subject.source
+        and timing.nanoseconds.has(sample)
+    }
+  }
+}
+
 // Pools the samples of like machines. A subject with no samples wasn't measured, and is left out.
 pub fn Report.samples_by_subject(self) -> Map<Subject, List<Nanoseconds>> {
+  // **Samples are never mixed.** Each one is filed under the setup, shader and source that it
+  // timed.
+  claim every subject, samples in result {
+    every sample in samples { @has_sample(subject, sample) }
+  }
+
   var pooled = Map<Subject, List<Nanoseconds>>()
   for run in @runs {
     setup = run.sorted_setup()

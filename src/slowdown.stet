@@ -33,6 +33,25 @@ pub fn is_slower(time: Nanoseconds, baseline: Nanoseconds, by_percent: Percent) 
 // Returns a Slowdown if at least three of the later builds, and their median, are slower than the
 // earlier builds' median by `min_rise`.
 pub fn establish(before: [Measurement], after: [Measurement], min_rise: Percent) -> Slowdown? {
+  claim if result is some(found) { found.before == before and found.after == after }
+
+  // **One slow sample is never enough.** Three different builds are slower than the earlier median.
+  claim if result is not none {
+    after.count(later => later.time * 100 >= median_time(before) * (100 + min_rise)) >= 3
+  }
+
+  // Evidence isn't refused if every later build is slower than every earlier one.
+  claim if before.size >= 3
+      and after.size >= 3
+      and is_in_build_order(before)
+      and is_in_build_order(after)
+      and before[before.size - 1].build < after[0].build
+      and before.all(
+        earlier => after.all(later => later.time * 100 >= earlier.time * (100 + min_rise))
+      ) {
+    result is not none
+  }
+
   if before.size < min_builds or after.size < min_builds { return none }
   if not (is_in_build_order(before) and is_in_build_order(after)) { return none }
   if before[before.size - 1].build >= after[0].build { return none }
@@ -46,6 +65,19 @@ pub fn establish(before: [Measurement], after: [Measurement], min_rise: Percent)
 // Returns the builds that may have caused it: those after the last one that's known to be fast, up
 // to the first that's known to be slow.
 pub fn Slowdown.suspects(self) -> Range {
+  // **One build is blamed only if it and the build just before it were measured.**
+  claim if result.first == result.last {
+    @after.any(later => later.build == result.last)
+      and @before.any(earlier => earlier.build == result.last - 1)
+  }
+
+  // No build between the two sides is let off, and none that was seen to be fast is a suspect.
+  claim every build: Size {
+    (result.first <= build <= result.last)
+      == (@before.all(earlier => earlier.build < build)
+        and @after.all(later => build <= later.build))
+  }
+
   Range { first: @before[@before.size - 1].build + 1, last: @after[0].build }
 }
 
