@@ -46,6 +46,9 @@ type Examination {
 pub fn examine(series: [Measurement], coverage: Coverage, criteria: Criteria) -> Findings {
   require not series.is_empty()
 
+  // All of a slowdown's evidence comes from this one series.
+  claim every found in result.slowdowns { is_drawn_from(found, series) }
+
   var findings = Findings { probes: edge_probes(series, coverage, criteria) }
   if series.size == 1 { return findings }
 
@@ -78,6 +81,11 @@ pub fn examine(series: [Measurement], coverage: Coverage, criteria: Criteria) ->
   }
 
   findings
+}
+
+spec fn is_drawn_from(found: Slowdown, series: [Measurement]) -> Bool {
+  (every earlier in found.before { series.has(earlier) })
+    and (every later in found.after { series.has(later) })
 }
 
 // A series breaks off where its source or its setup changes, and nothing beyond can be compared
@@ -113,6 +121,8 @@ fn is_break(series: [Measurement], position: Size, criteria: Criteria) -> Bool {
 // Judges the change into the level at `index`. Narrowing costs the most downloads, so it waits
 // until the rise is known to be lasting and more than noise.
 fn Examination.judge_change(self, index: Size) -> Verdict {
+  claim if result is :slowed(found) { is_drawn_from(found, @shape.series) }
+
   split = @shape.levels[index].start
   start = max(@shape.levels[index - 1].start, split - window_size)
   end = min(@shape.levels[index].end, split + window_size)

@@ -27,6 +27,14 @@ pub fn median_time(series: [Measurement]) -> Nanoseconds {
 
 // Adds a build's report, and returns whether it had any results. Builds may come in any order.
 pub fn History.record(edit self, build: Size, report: Report) -> Bool {
+  // **Series are never mixed.** A series only gains a time that this report has for its subject.
+  claim every subject, series in @series {
+    every measurement in series {
+      ((old @series).get(subject) is some(earlier) and earlier.has(measurement))
+        or (measurement.build == build and report.has_sample(subject, measurement.time))
+    }
+  }
+
   pooled = report.samples_by_subject()
   for subject, samples in pooled {
     edit series = @series.get_or_insert(subject, [])

@@ -19,9 +19,15 @@ pub type Setup = List<(Text, Text)>
 // One source of one shader on one setup. Timings are comparable only if they have the same subject.
 pub data Subject { setup: Setup, shader: Text, source: Text }
 
-fn Run.sorted_setup(self) -> Setup { @setup.map((name, value) => (name, value)).sorted() }
+fn Run.sorted_setup(self) -> Setup {
+  // No property is dropped or changed, so two different setups never look alike.
+  claim every name, value in @setup { result.has((name, value)) }
+  claim every property in result { @setup.get(property.0) == property.1 }
 
-spec fn Report.has_sample(self, subject: Subject, sample: Nanoseconds) -> Bool {
+  @setup.map((name, value) => (name, value)).sorted()
+}
+
+pub spec fn Report.has_sample(self, subject: Subject, sample: Nanoseconds) -> Bool {
   any run in @runs {
     run.sorted_setup() == subject.setup and any timing in run.shaders {
       timing.name == subject.shader

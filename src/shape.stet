@@ -19,6 +19,8 @@ pub fn without_blips(
   coverage: Coverage,
   criteria: Criteria,
 ) -> Shape {
+  claim every measurement in result.series { series.has(measurement) }
+
   var kept = copy series
   loop {
     shape = Shape { series: kept, levels: find_levels(kept, noise), noise }
