@@ -16,3 +16,21 @@
 4. A clear, lasting slowdown is found, and the build that caused it is in the range that's reported.
 5. No report is downloaded twice, and beyond a first survey, only where there's doubt.
 6. A server's failure is never taken for a build without results, or for "nothing slowed down".
+
+## Other rules
+- A setup is the same only if every property is, in any order. A report with an empty setup, an empty
+  source, a time outside 1 to 10^15 ns or another build's id is refused, and so ends the run.
+- A report with no samples counts as a build without results, and so does a skipped build.
+- Of an even number of samples, the median is the faster of the middle two.
+- A series needs six measured builds to show a slowdown. If none has six, there's no answer (exit 3).
+- A slowdown that's still there in a series' newest result counts as lasting after three builds, or a
+  few more if that shader often spikes.
+- The end of a speedup that was over within `--lasting` builds isn't a slowdown. Nor is a slow creep.
+- If missing results hide whether a slowdown lasted, and three builds show it, it's reported.
+- A measured build that fits neither side of a jump stays in the suspect range.
+- Shaders are grouped by their exact range. One whose range only overlaps a single group's is shown
+  under it as "perhaps", with its own range.
+- An undecided rise blames no build, and doesn't change the exit code.
+- A build that's listed twice, or pages that go round in a circle, end the run.
+- A call is tried up to four times. One attempt at a report may take five minutes, and eight reports
+  are downloaded at once. A report's redirect is followed only within `ARCHIVE_URL`.
