@@ -21,6 +21,8 @@ pub fn median(times: [Nanoseconds]) -> Nanoseconds {
 
 pub fn median_time(series: [Measurement]) -> Nanoseconds {
   require not series.is_empty()
+  claim 2 * series.count(measurement => measurement.time <= result) >= series.size
+  claim 2 * series.count(measurement => measurement.time >= result) > series.size
 
   median(series.map(measurement => measurement.time))
 }
