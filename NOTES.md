@@ -26,6 +26,8 @@
 - A slowdown that's still there in a series' newest result counts as lasting after three builds, or a
   few more if that shader often spikes.
 - The end of a speedup that was over within `--lasting` builds isn't a slowdown. Nor is a slow creep.
+  But one or two slow builds at the start of a series may be a spike, so what follows them isn't
+  taken for a speedup.
 - If missing results hide whether a slowdown lasted, and three builds show it, it's reported.
 - A measured build that fits neither side of a jump stays in the suspect range.
 - Shaders are grouped by their exact range. One whose range only overlaps a single group's is shown

@@ -51,6 +51,7 @@ pub fn examine(series: [Measurement], coverage: Coverage, criteria: Criteria) ->
 
   var findings = Findings { probes: edge_probes(series, coverage, criteria) }
   if series.size == 1 { return findings }
+  if opening_probe(series, coverage, criteria) is some(probe) { findings.probes.push(probe) }
 
   // Without a floor, a very steady shader would get a new level for each trifling change.
   noise_floor = criteria.log_rise() / 6.0
@@ -116,6 +117,20 @@ fn edge_probes(series: [Measurement], coverage: Coverage, criteria: Criteria) ->
 fn is_break(series: [Measurement], position: Size, criteria: Criteria) -> Bool {
   if position == 0 or position == series.size { return true }
   series[position].build - series[position - 1].build > criteria.lasting
+}
+
+// Nothing comes before a series' first measurement to show that it's a spike, and as a baseline a
+// spike would hide an early slowdown. So the builds after it are filled in until three are
+// measured. That's given up once `lasting` reports have been seen there, or a series that breaks
+// off at once would cost every report until it resumed.
+fn opening_probe(series: [Measurement], coverage: Coverage, criteria: Criteria) -> Probe? {
+  opening = series.first_items(min_builds)
+  (start, end) = (opening[0].build, opening[opening.size - 1].build)
+  if coverage.statuses[start..end].count(status => status is :reported) >= criteria.lasting {
+    return none
+  }
+
+  Probe { ..try coverage.bisect(start, end), aim: start }
 }
 
 // Judges the change into the level at `index`. Narrowing costs the most downloads, so it waits

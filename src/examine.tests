@@ -46,8 +46,8 @@ test "it bisects a jump, and then checks the builds on each side" {
   expect aims([100, 100, 100, 100, -1, -1, -1, 120, 120, 120, 120]) == [5]
   expect findings_of([100, 100, 100, 120, -1, -1, 120, 120, 120, 120]).probes
     == [Probe { start: 3, end: 7, aim: 3 }]
-  expect findings_of([100, 100, -1, -1, 100, 120, 120, 120, 120, 120]).probes
-    == [Probe { start: 0, end: 4, aim: 3 }]
+  expect findings_of([100, 100, 100, -1, -1, 100, 120, 120, 120, 120, 120]).probes
+    == [Probe { start: 1, end: 5, aim: 4 }]
 }
 
 test "it looks beside a spike only while the spike may have lasted" {
@@ -57,7 +57,13 @@ test "it looks beside a spike only while the spike may have lasted" {
 }
 
 test "a series with few measurements asks for more" {
-  expect aims([100, -1, 100, -1, -1, -1, 100]) == [4]
+  expect aims([100, 100, 100, -1, 100, -1, -1, -1, 100]) == [6]
+}
+
+test "it fills in a series' first three measurements" {
+  rest: List<Int> = [100, 100, 100, 100, 100, 100, 100, 100]
+  expect findings_of([100, 0, -1, -1] + rest).probes == [Probe { start: 0, end: 5, aim: 0 }]
+  expect findings_of([100, 0, 100, 0, 100, -1] + rest).probes.is_empty()
 }
 
 test "it looks for the ends of a series that other reports don't have" {

@@ -42,15 +42,19 @@ fn build_page(cursor: Str?) -> FakeResponse {
 fn report_of(id: Str) -> FakeResponse {
   build = id.trim_prefix("b").to_int() else return FakeResponse { status: 400 }
   if build is 70 | 71 { return FakeResponse { status: 404 } }
+  FakeResponse { body: report_body(build, build) }
+}
 
+// The report of `build`, with the timings of the build `timed_like`.
+fn report_body(build: Int, timed_like: Int) -> Text {
   shaders = [("water", 40, 1500), ("fog", 40, 1100), ("sky", 71, 1200)].map(
     ((name, from, slow)) => {
-      time = if build < from { 1000 } else { slow }
+      time = if timed_like < from { 1000 } else { slow }
       report.Timing { name, source: "s1", nanoseconds: [time, time * 9, time] }
     }
   )
   run = report.Run { setup: Map.of_pairs([("gpu", "A")]), shaders }
-  FakeResponse { body: json.encode(report.Report { build: id, runs: [run] }) }
+  json.encode(report.Report { build: "b{build}", runs: [run] })
 }
 
 fn with_servers(scene: fn()) {
@@ -91,6 +95,13 @@ test "the options choose the builds and what counts" {
     expect headings(run_command("--min-rise 30").stdout) == ["1 shader slowed at build b40:"]
     expect headings(run_command("--to b60 --skip b39").stdout)
       == ["2 shaders slowed at one of the 2 builds from b39 to b40:"]
+  })
+}
+
+test "a spike at the --from build doesn't hide a slowdown" {
+  with_servers(() => {
+    set_peer_behavior("archive", Behavior { path: "/reports/b30", body: report_body(30, 99) })
+    expect headings(run_command("--from b30").stdout) == all_headings
   })
 }
 

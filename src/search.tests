@@ -23,9 +23,9 @@ fn Outcome.ranges(self) -> List<(Size, Size)> {
 
 fn Outcome.downloads(self) -> Int { @coverage.count(:reported) }
 
-test "a steady history costs only the survey" {
+test "a steady history costs only the survey, and the two builds after its first" {
   outcome = run(1000, defaults, _ => water(100))
-  expect outcome.ranges().is_empty() and outcome.downloads() == 45
+  expect outcome.ranges().is_empty() and outcome.downloads() == 45 + 2
 }
 
 test "a jump is pinned to its build, wherever it is, with few more downloads" {
@@ -46,6 +46,69 @@ test "a spike doesn't draw the blame from a later jump" {
   outcome =
     run(400, defaults, build => water(if build == spike or build >= 60 { 130 } else { 100 }))
   expect outcome.ranges() == [(60, 60)]
+}
+
+// The times of a series that starts with a spike, and slows down for good at `culprit`.
+fn after_spike(build: Int, spike: Int, culprit: Int, spike_length: Int = 1) -> Int {
+  if build < spike_length { spike } else if build < culprit { 1000 } else { 1300 }
+}
+
+test "a spike in a series' first builds doesn't hide a slowdown" {
+  (spike, length, culprit) = (each(1100, 1300, 1400, 3000), each(1, 2), each(5, 14, 23, 24, 40))
+  outcome = run(200, defaults, build => water(after_spike(build, spike, culprit, length)))
+  expect outcome.ranges() == [(culprit, culprit)]
+}
+
+test "nor does a spike in the first build of a new source or setup" {
+  (start, spike) = (each(69..92), each(1300, 1400))
+  (source, gpu) = each(("s2", "A"), ("s1", "B"))
+  outcome = run(200, defaults, build => {
+    if build < start {
+      water(700)
+    } else {
+      water(after_spike(build - start, spike, 5), source, gpu)
+    }
+  })
+
+  expect outcome.ranges() == [(start + 5, start + 5)]
+}
+
+test "nor does a first spike that's followed by a long run of missing results" {
+  (hole, spike) = (each(1, 10, 30, 60), each(1300, 1400))
+  outcome = run(200, defaults, build => {
+    if 1 <= build <= hole { none } else { water(after_spike(build, spike, hole + 5)) }
+  })
+
+  expect outcome.ranges() == [(hole + 5, hole + 5)]
+}
+
+test "three slow builds at the start are a baseline, so a short speedup after them just ends" {
+  outcome = run(200, defaults, build => water(after_spike(build, 1300, 14, spike_length: 3)))
+  expect outcome.ranges().is_empty()
+}
+
+test "a source that's back after one build and a long break doesn't cost the reports between" {
+  outcome = run(1000, defaults, build => water(100, if 0 < build < 700 { "s2" } else { "s1" }))
+  expect outcome.downloads() < 60
+}
+
+test "one spike, wherever it is, neither hides a slowdown nor moves the blame" {
+  (culprit, spike) = (each(4, 14, 24, 46, 55), each(0..60))
+  outcome = run(60, defaults, build => {
+    water(if build == spike { 2000 } else if build < culprit { 1000 } else { 1300 })
+  })
+
+  // This leaves three slow builds at the end, which are too few for a shader that has just spiked.
+  if culprit == 55 and spike == 56 {
+    expect outcome.ranges().is_empty() and outcome.doubtful.size == 1
+    return
+  }
+
+  // A spike is evidence for neither side, so one that borders on the jump stays a suspect. So
+  // does a lone slow build before a spike, which may be part of it.
+  first = if spike == culprit - 1 { spike } else { culprit }
+  last = if spike == culprit or spike == culprit + 1 { spike + 1 } else { culprit }
+  expect outcome.ranges() == [(first, last)]
 }
 
 type Culprit = Int where 3 <= it <= 96

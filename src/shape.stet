@@ -66,7 +66,10 @@ pub fn Shape.is_detour(self, index: Size, criteria: Criteria) -> Bool {
   rise = @height(index) - @height(index - 1)
   net_rise = @height(index + 1) - @height(index - 1)
   if net_rise >= max(criteria.log_rise(), 2.0 * @noise) { return false }
-  if rise > 0.0 { net_rise < rise / 2.0 } else { net_rise > rise }
+  if rise > 0.0 { return net_rise < rise / 2.0 }
+
+  // One or two slow builds at the start may be a spike, and so don't make a dip of what follows.
+  net_rise > rise and @levels[index].start >= min_builds
 }
 
 fn Shape.height(self, index: Size) -> F64 {

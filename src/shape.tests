@@ -10,8 +10,14 @@ fn blip_builds(times: [Int], unasked: [Int] = []) -> List<Size> {
 test "a spike or a dip is a blip unless it lasts" {
   time = each(50, 150)
   expect blip_builds([100, 100, time, 100, 100]) == [2]
-  expect blip_builds([100, time, time, time, time, 100]) == [1, 2, 3, 4]
-  expect blip_builds([100, time, time, time, time, time, 100]).is_empty()
+  expect blip_builds([100, 100, 100, time, time, time, time, 100]) == [3, 4, 5, 6]
+  expect blip_builds([100, 100, 100, time, time, time, time, time, 100]).is_empty()
+}
+
+test "one or two builds at the start can make a peak of what follows, but not a dip" {
+  expect blip_builds([100, 150, 150, 150, 150, 100]) == [1, 2, 3, 4]
+  expect blip_builds([100, 50, 50, 50, 50, 100]).is_empty()
+  expect blip_builds([100, 100, 50, 50, 50, 50, 100]).is_empty()
 }
 
 test "the builds between two spikes are kept" {
