@@ -30,8 +30,8 @@
   taken for a speedup.
 - If missing results hide whether a slowdown lasted, and three builds show it, it's reported.
 - A measured build that fits neither side of a jump stays in the suspect range.
-- Shaders are grouped by their exact range. One whose range only overlaps a single group's is shown
-  under it as "perhaps", with its own range.
+- Shaders are grouped by their exact range, narrowest range first. Those whose range overlaps just
+  one of the groups so far are shown under it as "perhaps", with their own range.
 - An undecided rise blames no build, and doesn't change the exit code.
 - A build that's listed twice, or pages that go round in a circle, end the run.
 - A call is tried up to four times. One attempt at a report may take five minutes, and eight reports

@@ -9,7 +9,11 @@ pub data Group { suspects: Range, members: List<Slowed>, possible_members: List<
 // Returns the groups in build order, each with its worst slowdown first.
 pub fn group(all_slowed: [Slowed]) -> List<Group> {
   var groups = List<Group>()
-  for slowed in all_slowed.sorted_by(slowed => rank(slowed)) { place(edit groups, slowed) }
+  ranked = all_slowed.sorted_by(slowed => rank(slowed))
+  for suspects, alike in ranked.group_by(slowed => slowed.slowdown.suspects()) {
+    place(edit groups, suspects, alike)
+  }
+
   groups.sort_by(each_group => (each_group.suspects.first, each_group.suspects.last))
   groups
 }
@@ -19,15 +23,13 @@ fn rank(slowed: Slowed) -> (Int, F64) {
   (slowed.slowdown.suspects().size(), -slowed.slowdown.percent())
 }
 
-// A range that overlaps several groups could belong to any of them, so it starts its own.
-fn place(edit groups: List<Group>, slowed: Slowed) {
-  suspects = slowed.slowdown.suspects()
-  if groups.find_where(other => other.suspects == suspects) is some(index) {
-    groups[index].members.push(slowed)
-  } else if only_overlap(groups, suspects) is some(index) {
-    groups[index].possible_members.push(slowed)
+// Places all the slowdowns of one range. A range that overlaps several groups could belong to any
+// of them, so it starts its own.
+fn place(edit groups: List<Group>, suspects: Range, alike: [Slowed]) {
+  if only_overlap(groups, suspects) is some(index) {
+    groups[index].possible_members.extend(alike)
   } else {
-    groups.push(Group { suspects, members: [slowed] })
+    groups.push(Group { suspects, members: copy alike })
   }
 }
 

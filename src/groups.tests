@@ -31,14 +31,44 @@ test "a range that overlaps two groups joins neither" {
   expect summary(all_slowed) == ["4-9: a ()", "5-5: b ()", "8-8: c ()"]
 }
 
+test "shaders with the same range stay together, whatever is ranked between them" {
+  all_slowed = [
+    slowed_in("a", 5, 5),
+    slowed_in("b", 5, 7, time: 200),
+    slowed_in("c", 7, 9, time: 150),
+    slowed_in("d", 5, 7),
+  ]
+  expect summary(all_slowed) == ["5-5: a (b d)", "7-9: c ()"]
+}
+
 type Position = Int where 3 <= it <= 9
+type Time = Int where 120 <= it <= 123
 
-test "each slowdown is in exactly one group" (ranges: List<(Position, Position)>) {
-  all_slowed = List.filled_by(ranges.size, i => {
-    (a, b) = ranges[i]
-    slowed_in("{i}", min(a, b), max(a, b))
-  })
+test "each slowdown is in exactly one group, whose heading is true of it" (
+  drawn: List<(Position, Position, Time)>,
+) {
+  // Each slowdown's name is its position here.
+  ranges = drawn.map(((a, b, _)) => Range { first: min(a, b), last: max(a, b) })
+  all_slowed =
+    List.filled_by(drawn.size, i => slowed_in("{i}", ranges[i].first, ranges[i].last, drawn[i].2))
 
-  placed = group(all_slowed).flat_map(found => found.members + found.possible_members)
+  groups = group(all_slowed)
+  placed = groups.flat_map(found => found.members + found.possible_members)
   expect placed.size == all_slowed.size and all_slowed.all(slowed => placed.has(slowed))
+  expect groups.map(found => (found.suspects.first, found.suspects.last)).is_sorted()
+
+  for found in groups {
+    heading = found.suspects
+    expect not found.members.is_empty()
+    expect found.members.map(slowed => -slowed.latest.time).is_sorted()
+    for i, own in ranges {
+      expect found.members.has(all_slowed[i]) == (own == heading)
+      if not found.possible_members.has(all_slowed[i]) { continue }
+      expect max(own.first, heading.first) <= min(own.last, heading.last)
+      expect own.last - own.first >= heading.last - heading.first
+      for j, other in ranges {
+        if other == own { expect found.possible_members.has(all_slowed[j]) }
+      }
+    }
+  }
 }
