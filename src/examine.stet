@@ -46,8 +46,10 @@ type Examination {
 pub fn examine(series: [Measurement], coverage: Coverage, criteria: Criteria) -> Findings {
   require not series.is_empty()
 
-  // All of a slowdown's evidence comes from this one series.
-  claim every found in result.slowdowns { is_drawn_from(found, series) }
+  // All of the evidence for a slowdown or an undecided rise comes from this one series.
+  claim every found in result.slowdowns { is_drawn_from(found.before, found.after, series) }
+  claim every rise in result.undecided { is_drawn_from(rise.before, rise.after, series) }
+  claim every found in result.slowdowns { found.has_three_slow_builds(criteria.min_rise) }
 
   var findings = Findings { probes: edge_probes(series, coverage, criteria) }
   if series.size == 1 { return findings }
@@ -84,9 +86,12 @@ pub fn examine(series: [Measurement], coverage: Coverage, criteria: Criteria) ->
   findings
 }
 
-spec fn is_drawn_from(found: Slowdown, series: [Measurement]) -> Bool {
-  (every earlier in found.before { series.has(earlier) })
-    and (every later in found.after { series.has(later) })
+pub spec fn is_drawn_from(
+  before: [Measurement],
+  after: [Measurement],
+  series: [Measurement],
+) -> Bool {
+  (every earlier in before { series.has(earlier) }) and (every later in after { series.has(later) })
 }
 
 // A series breaks off where its source or its setup changes, and nothing beyond can be compared
@@ -136,7 +141,9 @@ fn opening_probe(series: [Measurement], coverage: Coverage, criteria: Criteria) 
 // Judges the change into the level at `index`. Narrowing costs the most downloads, so it waits
 // until the rise is known to be lasting and more than noise.
 fn Examination.judge_change(self, index: Size) -> Verdict {
-  claim if result is :slowed(found) { is_drawn_from(found, @shape.series) }
+  claim if result is :slowed(found) { is_drawn_from(found.before, found.after, @shape.series) }
+  claim if result is :undecided(rise) { is_drawn_from(rise.before, rise.after, @shape.series) }
+  claim if result is :slowed(found) { found.has_three_slow_builds(@criteria.min_rise) }
 
   split = @shape.levels[index].start
   start = max(@shape.levels[index - 1].start, split - window_size)

@@ -1,7 +1,7 @@
 // Surveys the archive, and then downloads whatever the series ask for until none has a doubt left.
 import tasks
 import ./coverage { Coverage, Probe }
-import ./examine { Undecided }
+import ./examine { Undecided, is_drawn_from }
 import ./history { History, Measurement }
 import ./report { Report, Subject }
 import ./shape { Criteria }
@@ -80,6 +80,20 @@ fn Search.fetch<E>(edit self, probes: [Probe], download: concurrent fn(Size) -> 
 }
 
 fn Search.outcome(self) -> Outcome {
+  // Each finding is named after the series that its measurements came from.
+  claim every slowed in result.slowed {
+    @history.series.get(slowed.subject) is some(series)
+      and is_drawn_from(slowed.slowdown.before, slowed.slowdown.after, series)
+      and series.last() == slowed.latest
+  }
+
+  claim every doubtful in result.doubtful {
+    @history.series.get(doubtful.subject) is some(series)
+      and is_drawn_from(doubtful.rise.before, doubtful.rise.after, series)
+  }
+
+  claim every slowed in result.slowed { slowed.slowdown.has_three_slow_builds(@criteria.min_rise) }
+
   var outcome = Outcome {
     coverage: @coverage,
     series_count: @history.series.size,

@@ -30,15 +30,17 @@ pub fn is_slower(time: Nanoseconds, baseline: Nanoseconds, by_percent: Percent) 
   time * 100 >= baseline * (100 + by_percent)
 }
 
+pub spec fn Slowdown.has_three_slow_builds(self, min_rise: Percent) -> Bool {
+  @after.count(later => later.time * 100 >= median_time(@before) * (100 + min_rise)) >= 3
+}
+
 // Returns a Slowdown if at least three of the later builds, and their median, are slower than the
 // earlier builds' median by `min_rise`.
 pub fn establish(before: [Measurement], after: [Measurement], min_rise: Percent) -> Slowdown? {
   claim if result is some(found) { found.before == before and found.after == after }
 
   // **One slow sample is never enough.** Three different builds are slower than the earlier median.
-  claim if result is not none {
-    after.count(later => later.time * 100 >= median_time(before) * (100 + min_rise)) >= 3
-  }
+  claim if result is some(found) { found.has_three_slow_builds(min_rise) }
 
   // Evidence isn't refused if every later build is slower than every earlier one.
   claim if before.size >= 3
