@@ -24,14 +24,63 @@ pub data Outcome {
 
 type Search { coverage: Coverage, history: History, criteria: Criteria }
 
+// Whether the report that was downloaded for this measurement's build has its time, for this
+// subject.
+spec fn was_measured(subject: Subject, measurement: Measurement) -> Bool {
+  any ask(build, _) returned some(report) {
+    build == measurement.build and report.has_sample(subject, measurement.time)
+  }
+}
+
+spec fn were_measured(subject: Subject, measurements: [Measurement]) -> Bool {
+  every measurement in measurements { was_measured(subject, measurement) }
+}
+
+spec fn is_faithful(history: History) -> Bool {
+  every subject, series in history.series { were_measured(subject, series) }
+}
+
+// Whether all that `history` has gained since it was `earlier` was measured.
+spec fn has_grown_faithfully(history: History, earlier: History) -> Bool {
+  every subject, series in history.series {
+    every measurement in series {
+      (earlier.series.get(subject) is some(had) and had.has(measurement))
+        or was_measured(subject, measurement)
+    }
+  }
+}
+
 // `download` returns none for a build that the archive has no report of.
 pub fn run<E>(
   build_count: Size,
   criteria: Criteria,
   download: concurrent fn(Size) -> Report? fails E,
 ) -> Outcome {
+  // **Every time in the outcome is from its own build's report,** for that setup, shader and
+  // source.
+  claim if succeeds {
+    every slowed in result.slowed {
+      were_measured(slowed.subject, slowed.slowdown.before)
+        and were_measured(slowed.subject, slowed.slowdown.after)
+        and was_measured(slowed.subject, slowed.latest)
+    }
+  }
+
+  claim if succeeds {
+    every doubtful in result.doubtful {
+      were_measured(doubtful.subject, doubtful.rise.before)
+        and were_measured(doubtful.subject, doubtful.rise.after)
+    }
+  }
+
+  claim if succeeds {
+    every slowed in result.slowed { slowed.slowdown.has_three_slow_builds(criteria.min_rise) }
+  }
+
   var search = Search { coverage: Coverage.new(build_count), history: History.new(), criteria }
   loop {
+    invariant is_faithful(search.history)
+
     probes = search.coverage.survey(criteria.lasting)
     if probes.is_empty() { break }
     search.fetch(probes, download)
@@ -40,9 +89,13 @@ pub fn run<E>(
   // A report that one series asked for may raise a doubt in any other. But examining them all is
   // slow, so that waits until the doubts at hand are settled.
   loop {
+    invariant is_faithful(search.history)
+
     var (doubters, probes) = search.doubts(search.history.series.keys())
     if probes.is_empty() { return search.outcome() }
     while not probes.is_empty() {
+      invariant is_faithful(search.history)
+
       search.fetch(probes, download)
       (doubters, probes) = search.doubts(doubters)
     }
@@ -64,19 +117,52 @@ fn Search.doubts(self, subjects: [Subject]) -> (List<Subject>, List<Probe>) {
 
 // Gets a report for each probe, trying its builds in turn until one has results.
 fn Search.fetch<E>(edit self, probes: [Probe], download: concurrent fn(Size) -> Report? fails E) {
+  claim if succeeds { has_grown_faithfully(@history, old @history) }
+  claim @criteria == old @criteria
+
   var unmet = copy probes
   while not unmet.is_empty() {
+    invariant has_grown_faithfully(@history, old @history)
+
     builds = @coverage.plan(unmet)
     if builds.is_empty() { return }
 
     for batch in builds.chunks(parallel_downloads) {
-      for i, report in tasks.map(batch, build => download(build)) {
-        has_results = report is some(found) and @history.record(batch[i], found)
-        @coverage.mark(batch[i], has_results)
-        if has_results { unmet.retain(probe => not probe.covers(batch[i])) }
-      }
+      invariant has_grown_faithfully(@history, old @history)
+
+      @fetch_batch(batch, download)
     }
+
+    reported = builds.filter(build => @coverage.statuses[build] is :reported)
+    unmet.retain(probe => not reported.any(build => probe.covers(build)))
   }
+}
+
+// Downloads these builds' reports at once, and files each under its build.
+fn Search.fetch_batch<E>(
+  edit self,
+  batch: [Size],
+  download: concurrent fn(Size) -> Report? fails E,
+) {
+  claim if succeeds { has_grown_faithfully(@history, old @history) }
+  claim @criteria == old @criteria
+
+  reports = tasks.map(batch, build => ask(build, download))
+  prove every i in 0..batch.size {
+    any ask(build, _) returned sent { build == batch[i] and identical(sent, reports[i]) }
+  }
+
+  for i, report in reports {
+    invariant has_grown_faithfully(@history, old @history)
+
+    has_results = report is some(found) and @history.record(batch[i], found)
+    @coverage.mark(batch[i], has_results)
+  }
+}
+
+// A claim can't name a parameter's calls, so every download goes through here.
+fn ask<E>(build: Size, download: concurrent fn(Size) -> Report? fails E) -> Report? {
+  download(build)
 }
 
 fn Search.outcome(self) -> Outcome {
