@@ -15,6 +15,17 @@ pub fn Coverage.new(build_count: Size) -> Coverage {
   Coverage { statuses: List.filled(build_count, Status.unasked) }
 }
 
+pub spec fn Coverage.is_unasked(self, build: Size) -> Bool {
+  @statuses.get(build) is some(:unasked)
+}
+
+// Whether every build that had been asked about in `earlier` is still marked.
+pub spec fn Coverage.keeps_marks_of(self, earlier: Coverage) -> Bool {
+  every build: Size {
+    if @is_unasked(build) { earlier.is_unasked(build) }
+  }
+}
+
 pub fn Coverage.mark(edit self, build: Size, has_results: Bool) {
   @statuses[build] = if has_results { :reported } else { :missing }
 }

@@ -50,6 +50,11 @@ spec fn has_grown_faithfully(history: History, earlier: History) -> Bool {
   }
 }
 
+// Whether every build that has been asked for is marked.
+spec fn is_up_to_date(coverage: Coverage) -> Bool {
+  every ask(build, _) returned _ { not coverage.is_unasked(build) }
+}
+
 // `download` returns none for a build that the archive has no report of.
 pub fn run<E>(
   build_count: Size,
@@ -77,9 +82,16 @@ pub fn run<E>(
     every slowed in result.slowed { slowed.slowdown.has_three_slow_builds(criteria.min_rise) }
   }
 
+  // **No report is downloaded twice.** A batch has no build that an earlier one asked for.
+  claim before Search.fetch_batch(_, batch, _) {
+    every ask(build, _) returned _ { not batch.has(build) }
+  }
+
+  claim never uses ask except [Search.fetch_batch]
+
   var search = Search { coverage: Coverage.new(build_count), history: History.new(), criteria }
   loop {
-    invariant is_faithful(search.history)
+    invariant is_faithful(search.history) and is_up_to_date(search.coverage)
 
     probes = search.coverage.survey(criteria.lasting)
     if probes.is_empty() { break }
@@ -89,12 +101,12 @@ pub fn run<E>(
   // A report that one series asked for may raise a doubt in any other. But examining them all is
   // slow, so that waits until the doubts at hand are settled.
   loop {
-    invariant is_faithful(search.history)
+    invariant is_faithful(search.history) and is_up_to_date(search.coverage)
 
     var (doubters, probes) = search.doubts(search.history.series.keys())
     if probes.is_empty() { return search.outcome() }
     while not probes.is_empty() {
-      invariant is_faithful(search.history)
+      invariant is_faithful(search.history) and is_up_to_date(search.coverage)
 
       search.fetch(probes, download)
       (doubters, probes) = search.doubts(doubters)
@@ -119,18 +131,29 @@ fn Search.doubts(self, subjects: [Subject]) -> (List<Subject>, List<Probe>) {
 fn Search.fetch<E>(edit self, probes: [Probe], download: concurrent fn(Size) -> Report? fails E) {
   claim if succeeds { has_grown_faithfully(@history, old @history) }
   claim @criteria == old @criteria
+  claim if succeeds {
+    is_up_to_date(@coverage) and @coverage.keeps_marks_of(old @coverage)
+  }
+
+  claim before Search.fetch_batch(_, batch, _) {
+    (every build in batch { (old @coverage).is_unasked(build) })
+      and every ask(build, _) returned _ { not batch.has(build) }
+  }
 
   var unmet = copy probes
   while not unmet.is_empty() {
+    invariant is_up_to_date(@coverage) and @coverage.keeps_marks_of(old @coverage)
     invariant has_grown_faithfully(@history, old @history)
 
     builds = @coverage.plan(unmet)
     if builds.is_empty() { return }
 
-    for batch in builds.chunks(parallel_downloads) {
+    for start in 0..builds.size by parallel_downloads {
+      invariant is_up_to_date(@coverage) and @coverage.keeps_marks_of(old @coverage)
+      invariant every i in start..builds.size { @coverage.is_unasked(builds[i]) }
       invariant has_grown_faithfully(@history, old @history)
 
-      @fetch_batch(batch, download)
+      @fetch_batch(builds[start..].first_items(parallel_downloads), download)
     }
 
     reported = builds.filter(build => @coverage.statuses[build] is :reported)
@@ -144,8 +167,25 @@ fn Search.fetch_batch<E>(
   batch: [Size],
   download: concurrent fn(Size) -> Report? fails E,
 ) {
+  proved require every i in 0..batch.size {
+    every j in 0..i { batch[i] != batch[j] }
+  }
+
   claim if succeeds { has_grown_faithfully(@history, old @history) }
   claim @criteria == old @criteria
+
+  // Each build is asked for once, and is then marked.
+  claim if succeeds { ask.calls.size == batch.size }
+  claim every ask(build, _) returned _ { batch.has(build) }
+  claim if succeeds {
+    every build in batch { ask(build) called }
+  }
+
+  claim if succeeds {
+    every build: Size {
+      @coverage.is_unasked(build) == ((old @coverage).is_unasked(build) and not batch.has(build))
+    }
+  }
 
   reports = tasks.map(batch, build => ask(build, download))
   prove every i in 0..batch.size {
@@ -154,6 +194,11 @@ fn Search.fetch_batch<E>(
 
   for i, report in reports {
     invariant has_grown_faithfully(@history, old @history)
+
+    invariant every build: Size {
+      @coverage.is_unasked(build)
+        == ((old @coverage).is_unasked(build) and not batch[..i].has(build))
+    }
 
     has_results = report is some(found) and @history.record(batch[i], found)
     @coverage.mark(batch[i], has_results)
