@@ -19,6 +19,11 @@ pub fn at(url: Url) -> Archive {
 // Returns none only if the archive says that it has no such report. If any other failure counted
 // as that, an outage would look like a clean bill of health.
 pub fn Archive.report(self, build: Str) -> Report? {
+  claim if succeeds and result is some(found) { found.build == build }
+  claim if succeeds and result is none {
+    web.Client.request failed error.Error { cause: :missing, .. }
+  }
+
   request = web.Request {
     max_body: max_report_bytes,
     decompress: true,

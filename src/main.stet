@@ -9,6 +9,7 @@ import settings
 import ./archive { Archive }
 import ./build_server { BuildServer }
 import ./json_output
+import ./report { Report }
 import ./search { Outcome }
 import ./shape { BuildCount, Criteria }
 import ./slowdown { Percent, min_builds }
@@ -32,6 +33,9 @@ Options is cli.Cli {
   min_rise as "--min-rise PERCENT"
   lasting as "--lasting BUILDS"
 }
+
+// The search's claims are about calls of `ask`. So every download is made inside one, and alone.
+claim before Archive.report(_, _) inside search.ask { Archive.report never called }
 
 // The ways that a run can fail. Each one holds the message for the user.
 type Failure = bad_usage(LogLine) | no_answer(LogLine)
@@ -57,12 +61,23 @@ fn chosen_builds(order: [Text], options: Options) -> List<Text> {
   copy order[first..last + 1]
 }
 
+fn download(reports: Archive, id: Text, skipped: [Text]) -> Report? {
+  claim if succeeds { Archive.report never failed }
+
+  // A build has no results only if the user or the archive says so.
+  claim if succeeds and result is none { skipped.has(id) or Archive.report(_, id) returned none }
+
+  if skipped.has(id) { return none }
+  reports.report(id) catch e { fail Failure.no_answer("can't get the report of {id}: {e}") }
+}
+
 fn search_archive(reports: Archive, builds: [Text], options: Options) -> Outcome {
   criteria = Criteria { min_rise: options.min_rise, lasting: options.lasting }
-  outcome = search.run(builds.size, criteria, build => {
-    id = builds[build]
-    if options.skip.has(id) { return none }
-    reports.report(id) catch e { fail Failure.no_answer("can't get the report of {id}: {e}") }
+  outcome = search.run(builds.size, criteria, position => {
+    // What the search gets for a position is the report of the build that's there.
+    claim if succeeds and result is some(report) { report.build == builds[position] }
+
+    download(reports, builds[position], options.skip)
   })
 
   // Otherwise a wrong ARCHIVE_URL, where every report is a 404, would pass for good news.
@@ -77,6 +92,10 @@ fn search_archive(reports: Archive, builds: [Text], options: Options) -> Outcome
 
 // Returns whether it found a slowdown.
 fn run(options: Options) -> Bool {
+  // **A server's failure never passes for an answer.**
+  claim before io.write_stdout(_) { BuildServer.build_order returned _ and search.run returned _ }
+  claim if succeeds { io.write_stdout returned _ }
+
   (server, reports) = connect() catch e { fail Failure.bad_usage("{e}") }
   order = server.build_order() catch e { fail Failure.no_answer("can't get the build order: {e}") }
   builds = chosen_builds(order, options)

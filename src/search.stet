@@ -89,6 +89,9 @@ pub fn run<E>(
 
   claim never uses ask except [Search.fetch_batch]
 
+  // **There's no outcome if a download fails.**
+  claim if succeeds { ask never failed }
+
   var search = Search { coverage: Coverage.new(build_count), history: History.new(), criteria }
   loop {
     invariant is_faithful(search.history) and is_up_to_date(search.coverage)
@@ -131,6 +134,7 @@ fn Search.doubts(self, subjects: [Subject]) -> (List<Subject>, List<Probe>) {
 fn Search.fetch<E>(edit self, probes: [Probe], download: concurrent fn(Size) -> Report? fails E) {
   claim if succeeds { has_grown_faithfully(@history, old @history) }
   claim @criteria == old @criteria
+  claim if succeeds { ask never failed }
   claim if succeeds {
     is_up_to_date(@coverage) and @coverage.keeps_marks_of(old @coverage)
   }
@@ -173,6 +177,7 @@ fn Search.fetch_batch<E>(
 
   claim if succeeds { has_grown_faithfully(@history, old @history) }
   claim @criteria == old @criteria
+  claim if succeeds { ask never failed }
 
   // Each build is asked for once, and is then marked.
   claim if succeeds { ask.calls.size == batch.size }
