@@ -34,5 +34,8 @@
   one of the groups so far are shown under it as "perhaps", with their own range.
 - An undecided rise blames no build, and doesn't change the exit code.
 - A build that's listed twice, or pages that go round in a circle, end the run.
-- A call is tried up to four times. One attempt at a report may take five minutes, and eight reports
-  are downloaded at once. A report's redirect is followed only within `ARCHIVE_URL`.
+- A call is tried up to four times if it times out, loses its connection, or gets a 429, 500, 502, 503
+  or 504. Any other failure ends the run at once.
+- One try at a report may take five minutes, and eight reports are downloaded at once.
+- A report may come compressed with gzip. Up to five redirects are followed, and only within
+  `ARCHIVE_URL`.

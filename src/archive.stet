@@ -3,6 +3,7 @@ import error
 import settings
 import web
 import ./report { Report }
+import ./retries
 
 pub type Archive { api: web.Client }
 
@@ -11,7 +12,12 @@ const max_report_bytes = 1 << 30
 const download_time_limit = 5m
 
 pub fn at(url: Url) -> Archive {
-  var api = web.Client { site: web.site(url), timeout: download_time_limit, retry: web.Retry {} }
+  var api = web.Client {
+    site: web.site(url),
+    timeout: download_time_limit,
+    retry: retries.policy(),
+  }
+
   if settings.has("ARCHIVE_TOKEN") { api.auth = web.bearer_from_env("ARCHIVE_TOKEN", url) }
   Archive { api }
 }

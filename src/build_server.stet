@@ -3,6 +3,7 @@ import error
 import json { Json }
 import settings
 import web
+import ./retries
 
 pub type BuildServer { api: web.Client }
 
@@ -13,7 +14,7 @@ data Page is Json { builds: List<Build>, next: Text? }
 data Build { id: BuildId }
 
 pub fn at(url: Url) -> BuildServer {
-  var api = web.Client { site: web.site(url), timeout: 30s, retry: web.Retry {} }
+  var api = web.Client { site: web.site(url), timeout: 30s, retry: retries.policy() }
   if settings.has("BUILDS_TOKEN") { api.auth = web.bearer_from_env("BUILDS_TOKEN", url) }
   BuildServer { api }
 }

@@ -1,4 +1,5 @@
 // These tests run the real main against fakes of the two servers, on a simulated network.
+import gzip
 import json
 import server/scenarios {
   Behavior, FakeResponse, PeerRequest, Peers, checkpoint, peer_address, run_command, set_peer,
@@ -13,10 +14,27 @@ with scenarios
 // There are 100 builds, b0 to b99. Water and fog slow down at b40, and sky at b71, though b70 and
 // b71 have no reports.
 
-shared type Servers { asked: List<Text> = [] }
+shared type Servers {
+  asked: List<Text> = [],  // the builds whose reports got their usual response
+  calls: List<Text> = [],  // each written as "archive/reports/b1"
+  scripts: Map<Text, List<FakeResponse>> = Map(),
+}
+
+// Gives these responses to the next such calls, and then the usual ones.
+fn Servers.script(edit self, call: Str, responses: [FakeResponse]) {
+  @scripts[call] = responses.reversed()
+}
+
+fn tries(call: Str) -> Int { Peers.calls.count(other => other == call) }
 
 Servers is Peers {
   fn respond(edit self, request: PeerRequest) -> FakeResponse {
+    call = "{request.peer}/{request.route[1..].join("/")}"
+    @calls.push(call)
+    if edit @scripts.get(call) is some(script) and script.pop() is some(response) {
+      return response
+    }
+
     match request.route {
       ["GET", "builds"] if request.peer == "builds" => build_page(request.query.get("cursor"))
       ["GET", "reports", id] if request.peer == "archive" => {
@@ -183,5 +201,113 @@ test "each token goes only to its own server" {
       expect not calls.is_empty()
       expect calls.all(call => call.contains("{own}-key") and not call.contains("{other}-key"))
     }
+  })
+}
+
+// ## Tries
+
+const newest_report = "archive/reports/b99"
+
+// A status of 0 drops the connection.
+test "a call that fails in passing is tried up to four times" {
+  with_servers(() => {
+    (call, usual_calls) = each((newest_report, 1), ("builds/builds", 2))
+    failure = FakeResponse { status: each(0, 429, 500, 502, 503, 504) }
+    Peers.script(call, List.filled(3, failure))
+    expect headings(run_command("--from b60").stdout) == [all_headings[1]]
+    expect tries(call) == 3 + usual_calls
+
+    Peers.script(call, List.filled(4, failure))
+    result = run_command("--from b60")
+    expect result.exit_code == 3 and result.stdout == ""
+    expect tries(call) == 3 + usual_calls + 4
+  })
+}
+
+test "a refusal isn't tried again" {
+  with_servers(() => {
+    call: Str = each(newest_report, "builds/builds")
+    Peers.script(call, [FakeResponse { status: each(400, 401, 403, 501) }])
+    result = run_command("--from b60")
+    expect result.exit_code == 3 and result.stdout == "" and tries(call) == 1
+  })
+}
+
+test "a report may take five minutes at each try, and one that never comes isn't missing" {
+  with_servers(() => {
+    Peers.script(newest_report, [FakeResponse { body: report_body(99, 99), delay_ms: 295_000 }])
+    expect run_command("--from b90").exit_code == 0 and tries(newest_report) == 1
+
+    late = FakeResponse { status: 404, delay_ms: 305_000 }
+    Peers.script(newest_report, List.filled(4, late))
+    result = run_command("--from b90")
+    expect result.exit_code == 3 and result.stdout == "" and tries(newest_report) == 1 + 4
+  })
+}
+
+// ## Redirects and compression
+
+fn redirect(location: Str, status: Int = 302) -> FakeResponse {
+  FakeResponse { status, headers: [("location", "{location}")] }
+}
+
+test "a redirect within the archive is followed, with its token" {
+  with_servers(() => {
+    whole = run_command("--from b60")
+    since = checkpoint()
+    location: Text = each("/store/99", "{peer_address("archive")}/store/99")
+    Peers.script(newest_report, [redirect(location, each(301, 302, 307, 308))])
+    Peers.script("archive/store/99", [FakeResponse { body: report_body(99, 99) }])
+    expect run_command("ARCHIVE_TOKEN=the-key --from b60") == whole
+    expect since.outgoing_calls("GET /store/99") is [call] and call.contains("the-key")
+  })
+}
+
+test "a redirect to another server, another build's report or itself gives no answer" {
+  with_servers(() => {
+    location: Text = each(
+      "{peer_address("builds")}/store/99",
+      "{peer_address("stranger")}/store/99",
+      "/reports/b98",
+      "/reports/b99",
+    )
+    Peers.script(newest_report, List.filled(50, redirect(location)))
+    result = run_command("--from b60")
+    expect result.exit_code == 3 and result.stdout == ""
+    expect not Peers.calls.any(call => call.contains("store")) and tries(newest_report) <= 6
+  })
+}
+
+test "a redirect out of ARCHIVE_URL's own path isn't followed" {
+  with_servers(() => {
+    for build in 90..100 {
+      Peers.script("archive/team/reports/b{build}", [redirect("/login")])
+    }
+
+    result = run_command("ARCHIVE_URL={peer_address("archive")}/team --from b90")
+    expect result.exit_code == 3 and result.stdout == "" and tries("archive/login") == 0
+  })
+}
+
+fn gzipped(body: [u8]) -> FakeResponse {
+  FakeResponse { headers: [("content-encoding", "gzip")], binary_body: copy body }
+}
+
+test "a compressed report is asked for and read, and a damaged one gives no answer" {
+  with_servers(() => {
+    whole = run_command("--from b60")
+    since = checkpoint()
+    packed = gzip.compress(report_body(99, 99))
+    Peers.script(newest_report, [gzipped(packed)])
+    expect run_command("--from b60") == whole
+    expect since.outgoing_calls("GET /reports/b99") is [call] and call.contains("gzip")
+
+    // Only the checksum shows that this one is damaged.
+    var flipped = copy packed
+    flipped[packed.size - 8] ^= 1
+    damaged = each(flipped, copy packed[..packed.size / 2], List<u8>())
+    Peers.script(newest_report, List.filled(4, gzipped(damaged)))
+    result = run_command("--from b60")
+    expect result.exit_code == 3 and result.stdout == ""
   })
 }
