@@ -29,6 +29,7 @@
   But one or two slow builds at the start of a series may be a spike, so what follows them isn't
   taken for a speedup.
 - If missing results hide whether a slowdown lasted, and three builds show it, it's reported.
+- A series is taken to have broken off only where three reports in a row lack it.
 - A measured build that fits neither side of a jump stays in the suspect range.
 - Shaders are grouped by their exact range, narrowest range first. Those whose range overlaps just
   one of the groups so far are shown under it as "perhaps", with their own range.

@@ -87,6 +87,21 @@ pub fn Coverage.report_after(self, build: Size) -> Size? {
   build + 1 + try @statuses[build + 1..].find(:reported)
 }
 
+// Returns a probe for the nearest unasked builds before this one, unless `count` reports are
+// nearer.
+pub fn Coverage.fill_before(self, build: Size, count: Size) -> Probe? {
+  aim = try @statuses[..build].find_last_where(status => status is :unasked)
+  if @statuses[aim..build].count(status => status is :reported) >= count { return none }
+  Probe { start: @report_before(aim) else 0, end: aim + 1, aim }
+}
+
+// Returns a probe for the nearest unasked builds after this one, unless `count` reports are nearer.
+pub fn Coverage.fill_after(self, build: Size, count: Size) -> Probe? {
+  aim = build + 1 + try @statuses[build + 1..].find(:unasked)
+  if @statuses[build + 1..aim].count(status => status is :reported) >= count { return none }
+  Probe { start: aim, end: @report_after(aim) else @statuses.size, aim }
+}
+
 // Returns the probes that a first survey still needs. It's complete once it has the oldest report,
 // the newest, and one in every `stride` builds, as far as the archive has them.
 pub fn Coverage.survey(self, stride: Size) -> List<Probe> {

@@ -23,6 +23,14 @@ test middle_of {
   ""      => none
 }
 
+test "filling in beside a build passes over missing builds, and stops at enough reports" {
+  coverage = pictured("R..xRxRxRx..R")
+  expect coverage.fill_before(6, 2) == Probe { start: 0, end: 3, aim: 2 }
+  expect coverage.fill_after(6, 2) == Probe { start: 10, end: 12, aim: 10 }
+  expect coverage.fill_before(6, 1) is none and coverage.fill_after(6, 1) is none
+  expect coverage.fill_before(0, 2) is none and coverage.fill_after(12, 2) is none
+}
+
 fn surveyed(has_results: [Bool], stride: Size) -> Coverage {
   var coverage = Coverage.new(has_results.size)
   loop {

@@ -13,6 +13,10 @@ const window_size = 32
 const steady_series_size = 8
 const noisy_series_size = 24
 
+// How many reports in a row have to lack a series to show that it has broken off. Fewer may only
+// mean that its machine skipped a build.
+const break_size = 3
+
 // How many standard errors a jump has to be. It's high, since thousands of series are tried.
 const min_standard_errors = 5.0
 
@@ -103,14 +107,16 @@ fn edge_probes(series: [Measurement], coverage: Coverage, criteria: Criteria) ->
     if is_break(series, i, criteria)
         and coverage.report_before(build) is some(other)
         and (i == 0 or series[i - 1].build < other)
-        and coverage.bisect(other + 1, build) is some(probe) {
+        and (coverage.bisect(other + 1, build) else coverage.fill_before(build, break_size))
+          is some(probe) {
       probes.push(probe)
     }
 
     if is_break(series, i + 1, criteria)
         and coverage.report_after(build) is some(other)
         and (i + 1 == series.size or other < series[i + 1].build)
-        and coverage.bisect(build + 1, other) is some(probe) {
+        and (coverage.bisect(build + 1, other) else coverage.fill_after(build, break_size))
+          is some(probe) {
       probes.push(probe)
     }
   }

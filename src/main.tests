@@ -1,10 +1,13 @@
 // These tests run the real main against fakes of the two servers, on a simulated network.
 import gzip
 import json
+import random
 import server/scenarios {
   Behavior, FakeResponse, PeerRequest, Peers, checkpoint, peer_address, run_command, set_peer,
   set_peer_behavior,
 }
+import ./audit
+import ./made_up_archive { MadeUpArchive }
 import ./report
 
 with scenarios
@@ -310,4 +313,45 @@ test "a compressed report is asked for and read, and a damaged one gives no answ
     result = run_command("--from b60")
     expect result.exit_code == 3 and result.stdout == ""
   })
+}
+
+// ## Drawn archives
+
+// Has the fake send this archive's reports for one run. Each is delayed, so they come out of order.
+fn serve_once(archive: MadeUpArchive, edit rng: random.Rng) {
+  for build, report in archive.reports {
+    (status, body) = if report is some(found) { (200, json.encode(found)) } else { (404, "") }
+    Peers.script("archive/reports/b{build}", [
+      FakeResponse { status, body, delay_ms: rng.below(500) },
+    ])
+  }
+}
+
+fn audit_drawn_archive(seed: u32) {
+  var rng = random.new(seed)
+  archive = MadeUpArchive.new(edit rng)
+  (from, to, skipped) = (rng.below(20), 99 - rng.below(20), rng.below(100))
+  options = "--from b{from} --to b{to} --skip b{skipped} --lasting {3 + rng.below(25)}"
+  searched = List.filled_by(to + 1 - from, i => from + i).filter(build => build != skipped)
+
+  serve_once(archive, edit rng)
+  result = run_command("--json {options}")
+  output = json.decode<audit.Output>(result.stdout)
+  expect result.exit_code == if output.groups.is_empty() { 0 } else { 1 }
+
+  downloaded = Peers.calls.filter_map(
+    call => call.strip_prefix("archive/reports/").map(id => audit.number(id))
+  )
+  expect Set.of(downloaded).size == downloaded.size
+  expect downloaded.all(build => searched.has(build))
+  audit.check_evidence(output, archive, downloaded)
+  audit.check_slowdowns(output, archive, searched, downloaded)
+
+  serve_once(archive, edit rng)
+  expected = audit.expected_lines(output).join("\n") + "\n"
+  expect run_command(options).stdout.first_bytes(expected.size) == expected
+}
+
+test "with setups, edits and holes at once, all that's printed is true of the archive" (seed: u32) {
+  with_servers(() => audit_drawn_archive(seed))
 }
