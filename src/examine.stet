@@ -57,7 +57,11 @@ pub fn examine(series: [Measurement], coverage: Coverage, criteria: Criteria) ->
 
   var findings = Findings { probes: edge_probes(series, coverage, criteria) }
   if series.size == 1 { return findings }
-  if opening_probe(series, coverage, criteria) is some(probe) { findings.probes.push(probe) }
+
+  // Its opening may move until its ends are found.
+  if findings.probes.is_empty() and opening_probe(series, coverage, criteria) is some(probe) {
+    findings.probes.push(probe)
+  }
 
   // Without a floor, a very steady shader would get a new level for each trifling change.
   noise_floor = criteria.log_rise() / 6.0

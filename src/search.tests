@@ -89,7 +89,7 @@ test "three slow builds at the start are a baseline, so a short speedup after th
 
 test "a source that's back after one build and a long break doesn't cost the reports between" {
   outcome = run(1000, defaults, build => water(100, if 0 < build < 700 { "s2" } else { "s1" }))
-  expect outcome.downloads() == 61
+  expect outcome.downloads() == 57
 }
 
 test "one spike, wherever it is, neither hides a slowdown nor moves the blame" {
@@ -219,4 +219,26 @@ test "any timings at all end in an answer that keeps the rules" (stretches: List
     fastest = times[..first].filter(time => time != 0).min() else panic("one was measured")
     expect times[last..].count(time => time > fastest) >= 3
   }
+}
+
+// Each download takes a second. The survey gets its two ends last, and two more follow one by one.
+test "eight reports are downloaded at once" {
+  (surveyed, batches) = each((16 + 2, 2 + 1), (17 + 2, 3 + 1))
+  start = Clock.monotonic()
+  outcome = run(23 * (surveyed - 1) + 1, defaults, _ => {
+    _ = tasks.sleep(1s)
+    water(100)
+  })
+
+  expect outcome.downloads() == surveyed + 2
+  expect (Clock.monotonic() - start).seconds() == batches + 2
+}
+
+test "a source edit costs up to seven more downloads" {
+  costs = List.filled_by(23, i => {
+    run(400, defaults, build => water(100, if build < 200 + i { "s1" } else { "s2" })).downloads()
+  })
+
+  steady = run(400, defaults, _ => water(100)).downloads()
+  expect costs.max() == steady + 7
 }
