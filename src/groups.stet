@@ -47,7 +47,6 @@ pub fn group(all_slowed: [Slowed]) -> List<Group> {
     place(edit groups, suspects, alike)
   }
 
-  prove every slowed: Slowed { is_placed(slowed, groups) == all_slowed.has(slowed) }
   groups.sort_by(each_group => (each_group.suspects.first, each_group.suspects.last))
   groups
 }

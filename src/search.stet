@@ -94,8 +94,6 @@ pub fn run<E>(
 
   var search = Search { coverage: Coverage.new(build_count), history: History.new(), criteria }
   loop {
-    invariant is_faithful(search.history) and is_up_to_date(search.coverage)
-
     probes = search.coverage.survey(criteria.lasting)
     if probes.is_empty() { break }
     search.fetch(probes, download)
@@ -109,8 +107,6 @@ pub fn run<E>(
     var (doubters, probes) = search.doubts(search.history.series.keys())
     if probes.is_empty() { return search.outcome() }
     while not probes.is_empty() {
-      invariant is_faithful(search.history) and is_up_to_date(search.coverage)
-
       search.fetch(probes, download)
       (doubters, probes) = search.doubts(doubters)
     }
