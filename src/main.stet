@@ -76,6 +76,7 @@ fn search_archive(reports: Archive, builds: [Text], options: Options) -> Outcome
   outcome = search.run(builds.size, criteria, position => {
     // What the search gets for a position is the report of the build that's there.
     claim if succeeds and result is some(report) { report.build == builds[position] }
+    claim if succeeds and result is none { download(_, builds[position], _) returned none }
 
     download(reports, builds[position], options.skip)
   })
