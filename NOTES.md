@@ -5,6 +5,8 @@
   src/build_server.stet, src/archive.stet and src/report.stet know it.
 - **How long is "lasting", and how large is a "jump"?** We chose 23 builds (or up to the newest
   result) and 5%. Both are options. A slowdown that lasted and was fixed later is still reported.
+- **Has a slowdown "lasted" if only the newest result is fast again?** We take that result at its word,
+  so a stray fast time there hides a slowdown of fewer than 23 builds until the next result comes.
 - **Which machines are "like"?** Those whose reports describe exactly the same setup. Their samples
   are pooled, whatever the machines are called.
 
