@@ -227,6 +227,24 @@ test "a call that fails in passing is tried up to four times" {
   })
 }
 
+// Has the build server list 600 builds, so that the next run takes a while.
+fn list_many_builds() {
+  ids = List.filled_by(600, build => json.object().put("id", "b{build}").finish())
+  page = json.object().raw_list("builds", ids).finish()
+  Peers.script("builds/builds", [FakeResponse { body: page }])
+}
+
+test "a busy archive that turns away each first try still gives an answer" {
+  with_servers(() => {
+    list_many_builds()
+    for build in 0..600 {
+      Peers.script("archive/reports/b{build}", [FakeResponse { status: 503, delay_ms: 1000 }])
+    }
+
+    expect headings(run_command("--lasting 3").stdout) == all_headings
+  })
+}
+
 test "a refusal isn't tried again" {
   with_servers(() => {
     call: Str = each(newest_report, "builds/builds")
