@@ -245,6 +245,25 @@ test "a busy archive that turns away each first try still gives an answer" {
   })
 }
 
+test "each call has its own four tries, however many others fail" {
+  with_servers(() => {
+    var rng = random.new(each(0..3))
+    list_many_builds()
+    for build in 0..600 {
+      failures = List.filled_by(rng.below(4), _ => {
+        FakeResponse {
+          status: [0, 429, 500, 502, 503, 504][rng.below(6)],
+          delay_ms: rng.below(2000),
+        }
+      })
+
+      Peers.script("archive/reports/b{build}", failures)
+    }
+
+    expect headings(run_command("--lasting 3").stdout) == all_headings
+  })
+}
+
 test "a refusal isn't tried again" {
   with_servers(() => {
     call: Str = each(newest_report, "builds/builds")
