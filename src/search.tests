@@ -242,3 +242,25 @@ test "a source edit costs up to seven more downloads" {
   steady = run(400, defaults, _ => water(100)).downloads()
   expect costs.max() == steady + 7
 }
+
+// ## Several changes close together
+
+// Searches 400 builds. Each change is a build, and the time that the shader takes from there on.
+fn ranges_after(first_time: Int, changes: [(Int, Int)]) -> List<(Size, Size)> {
+  outcome = run(400, defaults, build => {
+    water(changes.last_where(change => change.0 <= build).map(change => change.1) else first_time)
+  })
+
+  outcome.ranges()
+}
+
+test "a slowdown that was soon fixed doesn't take the blame for the next one" {
+  (start, first_try) = (each(184..207), each(1300, 2000))
+  changes = [(start, first_try), (start + 20, 1000), (start + 30, 1300)]
+  expect ranges_after(1000, changes) == [(start + 30, start + 30)]
+}
+
+test "a slowdown that was soon fixed in two steps didn't last" {
+  start = each(184..207)
+  expect ranges_after(1000, [(start, 2000), (start + 10, 1300), (start + 20, 1000)]).is_empty()
+}
