@@ -264,3 +264,28 @@ test "a slowdown that was soon fixed in two steps didn't last" {
   start = each(184..207)
   expect ranges_after(1000, [(start, 2000), (start + 10, 1300), (start + 20, 1000)]).is_empty()
 }
+
+// Returns each build's time, for a shader that changes a few times between two long steady spells.
+fn eventful_times(edit rng: random.Rng) -> List<Int> {
+  heights = [500, 700, 1000, 1300, 1700, 2200]
+  var times = List.filled(500 + rng.below(23), 1000)
+  for _ in 0..2 + rng.below(4) {
+    length = 3 + rng.below(30)
+    times.grow_by(length, heights[rng.below(heights.size)])
+  }
+
+  times + List.filled(100, times[times.size - 1])
+}
+
+// A plain model, which reads every build's time.
+fn is_lasting_rise(times: [Int], build: Int) -> Bool {
+  times[build..].first_items(23).all(time => time > times[build - 1])
+}
+
+test "however a shader's time changes, only a rise that lasted is blamed" (seed: u32) {
+  var rng = random.new(seed)
+  times = eventful_times(edit rng)
+  for (first, last) in run(times.size, defaults, build => water(times[build])).ranges() {
+    expect first == last and is_lasting_rise(times, first)
+  }
+}
