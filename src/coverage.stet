@@ -112,13 +112,15 @@ pub fn Coverage.survey(self, stride: Size) -> List<Probe> {
 
   oldest = @statuses.find(:reported) else end - 1
   newest = @report_before(end) else 0
-  var probes: List<Probe> = [
-    Probe { start: 0, end: oldest + 1, aim: 0 },
-    Probe { start: newest, end, aim: end - 1 },
-  ]
+  ends = [Probe { start: 0, end: oldest + 1, aim: 0 }, Probe { start: newest, end, aim: end - 1 }]
 
-  var start: Size = 1  // The two probes above see to the first and last builds.
-  while stride < end - start {
+  ends.filter(probe => @next_build(probe) is not none) + @sample(1, end - 1, stride)
+}
+
+// Returns the probes that would leave a report in every `stride` builds of `from..end`.
+pub fn Coverage.sample(self, from: Size, end: Size, stride: Size) -> List<Probe> {
+  var probes = List<Probe>(), start = from
+  while stride <= end - start {
     // Slide past the window's last report, or else past the one that it's about to get.
     window = @statuses[start..start + stride]
     if window.find_last_where(status => status is :reported) is some(offset) {
@@ -131,5 +133,5 @@ pub fn Coverage.survey(self, stride: Size) -> List<Probe> {
     start += 1
   }
 
-  probes.filter(probe => @next_build(probe) is not none)
+  probes
 }

@@ -1,7 +1,7 @@
 // Decides what one series shows, and which further reports would settle its doubts.
 import ./coverage { Coverage, Probe }
 import ./history { Measurement, median_time }
-import ./levels { estimate_noise, log_time, plausible_splits }
+import ./levels { Level, estimate_noise, log_time, plausible_splits }
 import ./shape { Criteria, Shape, without_blips }
 import ./slowdown { Slowdown, establish, is_slower, min_builds }
 
@@ -16,6 +16,9 @@ const noisy_series_size = 24
 // How many reports in a row have to lack a series to show that it has broken off. Fewer may only
 // mean that its machine skipped a build.
 const break_size = 3
+
+// About how many of a slowdown's first `lasting` builds are checked to see that it wasn't fixed.
+const recovery_checks = 8
 
 // How many standard errors a jump has to be. It's high, since thousands of series are tried.
 const min_standard_errors = 5.0
@@ -41,6 +44,7 @@ type Verdict = no_slowdown | slowed(Slowdown) | undecided(Undecided) | needs(Pro
 type Examination {
   series: [Measurement],
   shape: Shape,
+  detours: List<Level>,
   cautious_noise: F64,  // allows for an estimate from few measurements
   blip_rate: F64,
   coverage: read Coverage,
@@ -76,6 +80,7 @@ pub fn examine(series: [Measurement], coverage: Coverage, criteria: Criteria) ->
   examination = Examination {
     series,
     shape,
+    detours: shape.detours(criteria),
     cautious_noise: max(measured_noise * (1.0 + 8.0 / F64(series.size)), noise_floor),
     blip_rate: F64(series.size - shape.series.size) / F64(series.size),
     coverage,
@@ -161,10 +166,7 @@ fn Examination.judge_change(self, index: Size) -> Verdict {
   before = @shape.series[start..split]
   after = @shape.series[split..end]
   if not @deserves_a_look(before, after) { return :no_slowdown }
-  if (@duration_probe(index) else @duration_probe(index - 1)) is some(probe) {
-    return :needs(probe)
-  }
-
+  if @duration_probe(index) is some(probe) { return :needs(probe) }
   if not @stands_out(before, after, @noise_near(split)) { return @strengthen(start, split, end) }
 
   (first_split, last_split) = plausible_splits(
@@ -177,6 +179,7 @@ fn Examination.judge_change(self, index: Size) -> Verdict {
   fast = @shape.series[start..start + first_split]
   slow = @shape.series[start + last_split..end]
   if @narrowing_probe(fast, slow) is some(probe) { return :needs(probe) }
+  if @recovery_probe(slow[0].build) is some(probe) { return :needs(probe) }
   :slowed(establish(fast, slow, @criteria.min_rise) else return @strengthen(start, split, end))
 }
 
@@ -217,13 +220,13 @@ fn cautious_rise(before: [Measurement], after: [Measurement]) -> F64 {
   log_time(median_time(after)) - log_time(times[times.size / 2])
 }
 
-// A peak or a dip that isn't yet known to have lasted needs a closer look at its ends.
+// A peak or a dip that isn't yet known to have lasted needs a closer look at its ends, if it
+// touches the level that this change starts from.
 fn Examination.duration_probe(self, index: Size) -> Probe? {
-  level = @shape.levels[index]
-  span = @shape.series[level.end - 1].build - @shape.series[level.start].build + 1
-  if span >= @criteria.lasting or not @shape.is_detour(index, @criteria) { return none }
-
-  [level.start, level.end]
+  earlier = @shape.levels[index - 1]
+  @detours
+    .filter(detour => detour.start <= earlier.end and earlier.start <= detour.end)
+    .flat_map(detour => [detour.start, detour.end])
     .filter_map(position => widest_gap(@shape.series[position - 1..position + 1], @coverage))
     .max_by(probe => probe.end - probe.start)
 }
@@ -261,6 +264,14 @@ fn neighbor_probe(fast: [Measurement], slow: [Measurement], coverage: Coverage) 
 
   probe = try coverage.bisect(fast[0].build, fast[fast.size - 1].build)
   Probe { ..probe, aim: probe.end - 1 }
+}
+
+// A slowdown that was soon fixed looks lasting if another began before the next measurement. So
+// the builds where a fix would show are checked at short intervals.
+fn Examination.recovery_probe(self, first_slow: Size) -> Probe? {
+  end = min(first_slow + @criteria.lasting + min_builds - 1, @series[@series.size - 1].build)
+  stride = max(@criteria.lasting.ceil_div(recovery_checks), min_builds)
+  @coverage.sample(first_slow, end, stride).first()
 }
 
 // Returns a probe for the widest gap between these measurements that has builds left to ask about.

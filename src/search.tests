@@ -32,7 +32,7 @@ test "a jump is pinned to its build, wherever it is, with few more downloads" {
   culprit = each(3..198)
   outcome = run(200, defaults, build => water(if build < culprit { 100 } else { 105 }))
   expect outcome.ranges() == [(culprit, culprit)]
-  expect outcome.downloads() <= 20
+  expect outcome.downloads() <= 27
 }
 
 test "a slowdown that was fixed is found if it lasted, and only then" {

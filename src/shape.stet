@@ -24,47 +24,74 @@ pub fn without_blips(
   var kept = copy series
   loop {
     shape = Shape { series: kept, levels: find_levels(kept, noise), noise }
-    blips = shape.least_blips(coverage, criteria)
+    blips = shape.next_blips(coverage, criteria)
     if blips.is_empty() { return shape }
     for _, blip in reverse blips { kept.remove_range(blip.start, blip.end) }
   }
 }
 
+// Strays go first, so that one fast build doesn't pass for the end of a slowdown.
+fn Shape.next_blips(self, coverage: Coverage, criteria: Criteria) -> List<Level> {
+  strays = @least_strays(coverage)
+  if not strays.is_empty() { return strays }
+
+  @detours(criteria).filter(detour => {
+    (start, end) = @reach(detour)
+    end - start < criteria.lasting
+  })
+}
+
 // The ordinary builds between two spikes look like a dip, and stop looking like one when the spikes
-// are gone. So the smallest blips go first, and among those the spikes, which are more common.
-fn Shape.least_blips(self, coverage: Coverage, criteria: Criteria) -> List<Level> {
-  var blips = List<(Level, (Size, Bool))>()
-  for index, level in @levels {
-    if @is_blip(index, coverage, criteria) {
+// are gone. So the smallest strays go first, and among those the spikes, which are more common.
+fn Shape.least_strays(self, coverage: Coverage) -> List<Level> {
+  var strays = List<(Level, (Size, Bool))>()
+  for index in 1..@levels.size - 1 {
+    level = @levels[index]
+    (start, end) = @reach(level)
+    if level.size() < min_builds and coverage.bisect(start, end) is none {
       is_dip = @height(index) < @height(index - 1)
-      blips.push((level, (level.size(), is_dip)))
+      strays.push((level, (level.size(), is_dip)))
     }
   }
 
-  least = blips.map(((_, rank)) => rank).min() else return []
-  blips.filter(((_, rank)) => rank == least).map(((level, _)) => level)
+  least = strays.map(((_, rank)) => rank).min() else return []
+  strays.filter(((_, rank)) => rank == least).map(((level, _)) => level)
 }
 
-fn Shape.is_blip(self, index: Size, coverage: Coverage, criteria: Criteria) -> Bool {
-  if not @is_interior(index) { return false }
-
-  // The level can have held only for these builds.
-  level = @levels[index]
-  start = @series[level.start - 1].build + 1
-  end = @series[level.end].build
-  if level.size() < min_builds and coverage.bisect(start, end) is none { return true }
-  end - start < criteria.lasting and @is_detour(index, criteria)
+// Returns the start and end of the builds that a level between two others can have held for.
+fn Shape.reach(self, level: Level) -> (Size, Size) {
+  (@series[level.start - 1].build + 1, @series[level.end].build)
 }
 
-fn Shape.is_interior(self, index: Size) -> Bool { 0 < index < @levels.size - 1 }
+// Returns the peaks and dips that aren't known to have lasted. Each may span several levels. The
+// level that one comes back to can't begin another, or the ordinary builds after a brief slowdown
+// would pass for a dip, and join it to the next slowdown.
+pub fn Shape.detours(self, criteria: Criteria) -> List<Level> {
+  var detours = List<Level>()
+  for index in 1..@levels.size {
+    if detours.last() is some(earlier) and @levels[index].start <= earlier.end { continue }
+    detours.push(@detour_from(index, criteria) else continue)
+  }
 
-// Returns whether a level is a peak or a dip that leaves the shader about as fast as it found it,
-// or faster.
-pub fn Shape.is_detour(self, index: Size, criteria: Criteria) -> Bool {
-  if not @is_interior(index) { return false }
+  detours
+}
 
+fn Shape.detour_from(self, index: Size, criteria: Criteria) -> Level? {
+  start = @levels[index].start
+  for later in index + 1..@levels.size {
+    end = @levels[later].start
+    if @series[end - 1].build - @series[start].build + 1 >= criteria.lasting { break }
+    if @is_undone(index, later, criteria) { return Level { start, end } }
+  }
+
+  none
+}
+
+// Returns whether the change into the level at `index` is over by the level at `later`, which
+// leaves the shader about as fast as it was, or faster.
+fn Shape.is_undone(self, index: Size, later: Size, criteria: Criteria) -> Bool {
   rise = @height(index) - @height(index - 1)
-  net_rise = @height(index + 1) - @height(index - 1)
+  net_rise = @height(later) - @height(index - 1)
   if net_rise >= max(criteria.log_rise(), 2.0 * @noise) { return false }
   if rise > 0.0 { return net_rise < rise / 2.0 }
 
