@@ -265,6 +265,12 @@ test "a slowdown that was soon fixed in two steps didn't last" {
   expect ranges_after(1000, [(start, 2000), (start + 10, 1300), (start + 20, 1000)]).is_empty()
 }
 
+test "a slowdown soon after a larger one was fixed is found" {
+  (fix, delay) = (each(184..207), each(3, 15, 22))
+  changes = [(100, 2000), (fix, 1000), (fix + delay, 1300)]
+  expect ranges_after(1000, changes) == [(100, 100), (fix + delay, fix + delay)]
+}
+
 // Returns each build's time, for a shader that changes a few times between two long steady spells.
 fn eventful_times(edit rng: random.Rng) -> List<Int> {
   heights = [500, 700, 1000, 1300, 1700, 2200]
