@@ -295,3 +295,21 @@ test "however a shader's time changes, only a rise that lasted is blamed" (seed:
     expect first == last and is_lasting_rise(times, first)
   }
 }
+
+// Whether a speedup before this build was wholly undone, at it or later, within 23 builds.
+fn ends_a_brief_speedup(times: [Int], build: Int) -> Bool {
+  any fall in build - 22..build {
+    times[fall] < times[fall - 1] and times[build..fall + 23].has(times[fall - 1])
+  }
+}
+
+test "however a shader's time changes, every rise that lasted is blamed" (seed: u32) {
+  var rng = random.new(seed)
+  times = eventful_times(edit rng)
+  ranges = run(times.size, defaults, build => water(times[build])).ranges()
+  for build in 1..times.size {
+    if is_lasting_rise(times, build) and not ends_a_brief_speedup(times, build) {
+      expect ranges.has((build, build))
+    }
+  }
+}
