@@ -165,9 +165,12 @@ fn Examination.judge_change(self, index: Size) -> Verdict {
   end = min(@shape.levels[index].end, split + window_size)
   before = @shape.series[start..split]
   after = @shape.series[split..end]
+  if @is_large(after, before) and @speedup_probe(index) is some(probe) { return :needs(probe) }
   if not @deserves_a_look(before, after) { return :no_slowdown }
   if @duration_probe(index) is some(probe) { return :needs(probe) }
-  if not @stands_out(before, after, @noise_near(split)) { return @strengthen(start, split, end) }
+  if not stands_out(before, after, @noise_near(split)) or @may_be_spikes(before, after) {
+    return @strengthen(start, split, end)
+  }
 
   (first_split, last_split) = plausible_splits(
     @shape.series[start..end],
@@ -201,12 +204,20 @@ fn Examination.noise_near(self, split: Size) -> F64 {
   max(@cautious_noise, estimate_noise(nearby))
 }
 
-fn Examination.stands_out(self, before: [Measurement], after: [Measurement], noise: F64) -> Bool {
+fn stands_out(before: [Measurement], after: [Measurement], noise: F64) -> Bool {
   spread = (1.0 / F64(before.size) + 1.0 / F64(after.size)).sqrt()
   standard_error = median_error_ratio * noise * spread
   min(before.size, after.size) >= min_builds
     and cautious_rise(before, after) >= min_standard_errors * standard_error
-    and @blip_rate.pow(F64(after.size)) <= max_chance_of_spikes
+}
+
+// The run of slow builds doesn't end with `after`, if whatever follows is slow too.
+fn Examination.may_be_spikes(self, before: [Measurement], after: [Measurement]) -> Bool {
+  baseline = median_time(before)
+  rest = @series[@series.partition_point(other => other.build <= after[after.size - 1].build)..]
+  still_slow =
+    rest.find_where(later => not is_slower(later.time, baseline, @criteria.min_rise)) else rest.size
+  @blip_rate.pow(F64(after.size + still_slow)) > max_chance_of_spikes
 }
 
 fn log_rise(before: [Measurement], after: [Measurement]) -> F64 {
@@ -229,6 +240,16 @@ fn Examination.duration_probe(self, index: Size) -> Probe? {
     .flat_map(detour => [detour.start, detour.end])
     .filter_map(position => widest_gap(@shape.series[position - 1..position + 1], @coverage))
     .max_by(probe => probe.end - probe.start)
+}
+
+// A speedup masks any smaller slowdown that follows it before the next measurement. So it's
+// bisected too, until there's no room for one. If it may only be part of a blip, that's settled
+// first.
+fn Examination.speedup_probe(self, index: Size) -> Probe? {
+  split = @shape.levels[index].start
+  (start, end) = (@shape.series[split - 1].build + 1, @shape.series[split].build)
+  if end - start < min_builds { return none }
+  @duration_probe(index) else @coverage.bisect(start, end)
 }
 
 // Asks for another measurement, on the side that has fewer if it can. If nothing more could help,

@@ -271,6 +271,12 @@ test "a slowdown soon after a larger one was fixed is found" {
   expect ranges_after(1000, changes) == [(100, 100), (fix + delay, fix + delay)]
 }
 
+test "a slowdown that soon gets worse for a while isn't taken for a run of spikes" {
+  expect ranges_after(1000, [(200, 1300), (203, 2200), (222, 1300)]) == [(200, 200)]
+  expect ranges_after(1000, [(48, 500), (80, 1000), (83, 1300), (104, 700), (136, 1700)])
+    == [(80, 80), (136, 136)]
+}
+
 // Returns each build's time, for a shader that changes a few times between two long steady spells.
 fn eventful_times(edit rng: random.Rng) -> List<Int> {
   heights = [500, 700, 1000, 1300, 1700, 2200]
@@ -296,10 +302,10 @@ test "however a shader's time changes, only a rise that lasted is blamed" (seed:
   }
 }
 
-// Whether a speedup before this build was wholly undone, at it or later, within 23 builds.
+// Whether the shader had left a slower time before this build, and was back at it within 23 builds.
 fn ends_a_brief_speedup(times: [Int], build: Int) -> Bool {
-  any fall in build - 22..build {
-    times[fall] < times[fall - 1] and times[build..fall + 23].has(times[fall - 1])
+  any left in build - 22..build {
+    times[left - 1] > times[build - 1] and times[build..left + 23].has(times[left - 1])
   }
 }
 

@@ -87,16 +87,18 @@ fn Shape.detour_from(self, index: Size, criteria: Criteria) -> Level? {
   none
 }
 
-// Returns whether the change into the level at `index` is over by the level at `later`, which
-// leaves the shader about as fast as it was, or faster.
+// Returns whether the change into the level at `index` is over by the level at `later`. A rise
+// is over once the shader is about as fast as it was, or faster. A fall is over only once it's
+// about as slow as it was.
 fn Shape.is_undone(self, index: Size, later: Size, criteria: Criteria) -> Bool {
   rise = @height(index) - @height(index - 1)
   net_rise = @height(later) - @height(index - 1)
-  if net_rise >= max(criteria.log_rise(), 2.0 * @noise) { return false }
+  tolerance = max(criteria.log_rise(), 2.0 * @noise)
+  if net_rise >= tolerance { return false }
   if rise > 0.0 { return net_rise < rise / 2.0 }
 
   // One or two slow builds at the start may be a spike, and so don't make a dip of what follows.
-  net_rise > rise and @levels[index].start >= min_builds
+  net_rise > max(rise, -tolerance) and @levels[index].start >= min_builds
 }
 
 fn Shape.height(self, index: Size) -> F64 {
