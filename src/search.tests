@@ -319,3 +319,18 @@ test "however a shader's time changes, every rise that lasted is blamed" (seed: 
     }
   }
 }
+
+// ## What isn't ordinary noise
+
+test "three spikes far from a slowdown don't hide it" {
+  outcome = run(500, defaults, build => {
+    water(if build is 46 | 138 | 391 { 2000 } else if build < 250 { 1000 } else { 1300 })
+  })
+
+  expect outcome.ranges() == [(250, 250)]
+}
+
+test "a shader that slows down again and again isn't just noisy" {
+  outcome = run(600, defaults, build => water(if build / 50 % 2 == 0 { 1000 } else { 1300 }))
+  expect outcome.ranges() == [(50, 50), (150, 150), (250, 250), (350, 350), (450, 450), (550, 550)]
+}
