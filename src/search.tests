@@ -334,3 +334,31 @@ test "a shader that slows down again and again isn't just noisy" {
   outcome = run(600, defaults, build => water(if build / 50 % 2 == 0 { 1000 } else { 1300 }))
   expect outcome.ranges() == [(50, 50), (150, 150), (250, 250), (350, 350), (450, 450), (550, 550)]
 }
+
+// The survey takes every 23rd build. Each of the first few spans of 69 builds gets a jump, or else
+// a spike in a surveyed build.
+test "no mix of jumps and spikes hides a slowdown, while most of a series is steady" (seed: u32) {
+  var rng = random.new(seed), times = List.filled(700, 100_000), expected = List<(Size, Size)>()
+  for span in 0..1 + rng.below(7) {
+    if rng.chance(0.5) {
+      times[69 * span + 46] *= 2
+      continue
+    }
+
+    (jump, is_rise) = (69 * span + 24 + rng.below(23), rng.chance(0.7))
+    for edit time in times[jump..] {
+      time = if is_rise { time * 5 / 4 } else { time * 4 / 5 }
+    }
+
+    if is_rise { expected.push((jump, jump)) }
+  }
+
+  for edit time in times { time = jittered(edit rng, time, 0.003) }
+  expect run(times.size, defaults, build => water(times[build])).ranges() == expected
+}
+
+test "a shader that flips between two times hasn't slowed" {
+  var rng = random.new(each(0..20))
+  times = List.filled_by(500, _ => if rng.chance(0.5) { 1000 } else { 1200 })
+  expect run(times.size, defaults, build => water(times[build])).ranges().is_empty()
+}
