@@ -1,7 +1,7 @@
 // Decides what one series shows, and which further reports would settle its doubts.
 import ./coverage { Coverage, Probe }
 import ./history { Measurement, median_time }
-import ./levels { Level, estimate_noise, log_time, plausible_splits }
+import ./levels { Level, estimate_noise, log_time, noise_ceiling, plausible_splits }
 import ./shape { Criteria, Shape, without_blips }
 import ./slowdown { Slowdown, establish, is_slower, min_builds }
 
@@ -28,6 +28,9 @@ const median_error_ratio = 1.25
 
 // A run of slow builds isn't believed if a series' spikes would line up like that more often.
 const max_chance_of_spikes = 0.0001
+
+// If more of a series' measurements than this are blips, they're its ordinary noise.
+const max_blip_rate = 0.25
 
 // A rise that the archive has too few results to confirm or to dismiss.
 pub data Undecided { before: List<Measurement>, after: List<Measurement> }
@@ -70,19 +73,18 @@ pub fn examine(series: [Measurement], coverage: Coverage, criteria: Criteria) ->
   // Without a floor, a very steady shader would get a new level for each trifling change.
   noise_floor = criteria.log_rise() / 6.0
   measured_noise = estimate_noise(series)
-  noise = max(measured_noise, noise_floor)
   wanted_size = if measured_noise > noise_floor { noisy_series_size } else { steady_series_size }
   if series.size < wanted_size and widest_gap(series, coverage) is some(probe) {
     findings.probes.push(probe)
   }
 
-  shape = without_blips(series, noise, coverage, criteria)
+  shape = fit_shape(series, max(measured_noise, noise_floor), noise_floor, coverage, criteria)
   examination = Examination {
     series,
     shape,
     detours: shape.detours(criteria),
     cautious_noise: max(measured_noise * (1.0 + 8.0 / F64(series.size)), noise_floor),
-    blip_rate: F64(series.size - shape.series.size) / F64(series.size),
+    blip_rate: blip_rate(series, shape),
     coverage,
     criteria,
   }
@@ -97,6 +99,28 @@ pub fn examine(series: [Measurement], coverage: Coverage, criteria: Criteria) ->
   }
 
   findings
+}
+
+// Jumps and spikes can swell an estimate of the noise until it hides a clear rise. So levels are
+// sought with less, unless that leaves so many blips that the shader really is that noisy.
+fn fit_shape(
+  series: [Measurement],
+  noise: F64,
+  noise_floor: F64,
+  coverage: Coverage,
+  criteria: Criteria,
+) -> Shape {
+  ceiling = max(noise_ceiling(series), noise_floor)
+  if ceiling < noise {
+    shape = without_blips(series, ceiling, coverage, criteria)
+    if blip_rate(series, shape) <= max_blip_rate { return shape }
+  }
+
+  without_blips(series, noise, coverage, criteria)
+}
+
+fn blip_rate(series: [Measurement], shape: Shape) -> F64 {
+  F64(series.size - shape.series.size) / F64(series.size)
 }
 
 pub spec fn is_drawn_from(

@@ -12,7 +12,8 @@ const change_cost = 12.0
 // A split that fits worse than the best by this much is about a hundred times less likely.
 const implausible_cost = 9.0
 
-// The upper quartile of the distance between two normal samples, in standard deviations.
+// The median and upper quartile of the distance between two normal samples, in standard deviations.
+const normal_median = 0.954
 const normal_upper_quartile = 1.627
 
 // A run of measurements that differ only by noise, as positions in their series.
@@ -27,12 +28,26 @@ pub fn log_time(time: Nanoseconds) -> F64 { F64(time).ln() }
 pub fn estimate_noise(series: [Measurement]) -> F64 {
   require series.size >= 2
 
+  steps = sorted_steps(series)
+  steps[(steps.size - 1) * 3 / 4] / normal_upper_quartile
+}
+
+// Returns the most noise that the smaller half of the steps can account for. If the estimate is
+// above this, it's made of jumps and spikes.
+pub fn noise_ceiling(series: [Measurement]) -> F64 {
+  require series.size >= 2
+
+  steps = sorted_steps(series)
+  2.0 * steps[(steps.size - 1) / 2] / normal_median
+}
+
+fn sorted_steps(series: [Measurement]) -> List<F64> {
   var steps = List.filled_by(
     series.size - 1,
     i => (log_time(series[i + 1].time) - log_time(series[i].time)).abs(),
   )
   steps.sort_by(step => step)
-  steps[(steps.size - 1) * 3 / 4] / normal_upper_quartile
+  steps
 }
 
 // Returns the levels that fit best by least squares, when each change has a cost. This is the
