@@ -362,3 +362,19 @@ test "a shader that flips between two times hasn't slowed" {
   times = List.filled_by(500, _ => if rng.chance(0.5) { 1000 } else { 1200 })
   expect run(times.size, defaults, build => water(times[build])).ranges().is_empty()
 }
+
+// ## Machines that don't run on every build
+
+// Machine A times the other builds, so each has a report.
+fn ranges_on_some_builds(timed: [Int], culprit: Int) -> List<(Size, Size)> {
+  outcome = run(400, defaults, build => {
+    if not timed.has(build) { return water(700) }
+    water(if build < culprit { 1000 } else { 1500 }, gpu: "B")
+  })
+
+  outcome.ranges()
+}
+
+test "a slowdown is found on a machine that only times every tenth build" {
+  expect ranges_on_some_builds(List.filled_by(40, i => 10 * i + 3), 320) == [(314, 323)]
+}
