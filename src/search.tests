@@ -378,3 +378,19 @@ fn ranges_on_some_builds(timed: [Int], culprit: Int) -> List<(Size, Size)> {
 test "a slowdown is found on a machine that only times every tenth build" {
   expect ranges_on_some_builds(List.filled_by(40, i => 10 * i + 3), 320) == [(314, 323)]
 }
+
+test "on any schedule, a machine that's seen once is followed to both of its ends" (seed: u32) {
+  var rng = random.new(seed)
+  (period, slack) = (2 + rng.below(18), 1 + rng.below(5))
+
+  // Only this build is sure to be in the survey.
+  var timed: List<Int> = [23 * rng.below(17)]
+  while timed[0] >= 23 { timed.insert(0, timed[0] - period - rng.below(slack)) }
+  while timed[timed.size - 1] < 400 - 23 {
+    timed.push(timed[timed.size - 1] + period + rng.below(slack))
+  }
+
+  first_slow = 3 + rng.below(timed.size - 5)
+  expect ranges_on_some_builds(timed, timed[first_slow])
+    == [(timed[first_slow - 1] + 1, timed[first_slow])]
+}
