@@ -63,6 +63,10 @@ pub fn examine(series: [Measurement], coverage: Coverage, criteria: Criteria) ->
   claim every found in result.slowdowns { found.has_three_slow_builds(criteria.min_rise) }
 
   var findings = Findings { probes: edge_probes(series, coverage, criteria) }
+  if findings.probes.is_empty() and is_intermittent(series, coverage) {
+    findings.probes = resumption_probes(series, coverage, criteria)
+  }
+
   if series.size == 1 { return findings }
 
   // Its opening may move until its ends are found.
@@ -151,6 +155,37 @@ fn edge_probes(series: [Measurement], coverage: Coverage, criteria: Criteria) ->
         and (coverage.bisect(build + 1, other) else coverage.fill_after(build, break_size))
           is some(probe) {
       probes.push(probe)
+    }
+  }
+
+  probes
+}
+
+// Returns whether a series is often missing from the report after one that has it, as when its
+// machine only runs at night. One that has been seen just once may be such a series.
+fn is_intermittent(series: [Measurement], coverage: Coverage) -> Bool {
+  var lapses = 0
+  for i in 1..series.size {
+    if coverage.report_after(series[i - 1].build) != series[i].build { lapses += 1 }
+  }
+
+  4 * lapses >= series.size - 1
+}
+
+// A few reports without an intermittent series don't show that it has broken off. So it's looked
+// for in all the `lasting` builds beyond each break, farthest first.
+fn resumption_probes(series: [Measurement], coverage: Coverage, criteria: Criteria) -> List<Probe> {
+  var probes = List<Probe>()
+  for i, measurement in series {
+    build = measurement.build
+    start = max(build - criteria.lasting, 0)
+    end = min(build + 1 + criteria.lasting, coverage.statuses.size)
+    if is_break(series, i, criteria) and coverage.bisect(start, build) is some(probe) {
+      probes.push(Probe { ..probe, aim: start })
+    }
+
+    if is_break(series, i + 1, criteria) and coverage.bisect(build + 1, end) is some(probe) {
+      probes.push(Probe { ..probe, aim: end - 1 })
     }
   }
 
