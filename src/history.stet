@@ -37,6 +37,11 @@ pub fn History.record(edit self, build: Size, report: Report) -> Bool {
     }
   }
 
+  // A report that has a sample never passes for a build without results.
+  claim every run in report.runs {
+    every timing in run.shaders { result or timing.nanoseconds.is_empty() }
+  }
+
   pooled = report.samples_by_subject()
   for subject, samples in pooled {
     edit series = @series.get_or_insert(subject, [])

@@ -67,6 +67,11 @@ fn download(reports: Archive, id: Text, skipped: [Text]) -> Report? {
   // A build has no results only if the user or the archive says so.
   claim if succeeds and result is none { skipped.has(id) or Archive.report(_, id) returned none }
 
+  // A report is passed on as the archive sent it.
+  claim if succeeds and result is not none {
+    any Archive.report(_, asked) returned sent { asked == id and identical(sent, result) }
+  }
+
   if skipped.has(id) { return none }
   reports.report(id) catch e { fail Failure.no_answer("can't get the report of {id}: {e}") }
 }
@@ -76,7 +81,9 @@ fn search_archive(reports: Archive, builds: [Text], options: Options) -> Outcome
   outcome = search.run(builds.size, criteria, position => {
     // What the search gets for a position is the report of the build that's there.
     claim if succeeds and result is some(report) { report.build == builds[position] }
-    claim if succeeds and result is none { download(_, builds[position], _) returned none }
+    claim if succeeds {
+      any download(_, id, _) returned sent { id == builds[position] and identical(sent, result) }
+    }
 
     download(reports, builds[position], options.skip)
   })

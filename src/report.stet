@@ -45,6 +45,18 @@ pub fn Report.samples_by_subject(self) -> Map<Subject, List<Nanoseconds>> {
     every sample in samples { @has_sample(subject, sample) }
   }
 
+  // None is left out.
+  claim every run in @runs {
+    every timing in run.shaders {
+      timing.nanoseconds.is_empty()
+        or (result.get(Subject {
+          setup: run.sorted_setup(),
+          shader: timing.name,
+          source: timing.source,
+        }) is some(samples) and every sample in timing.nanoseconds { samples.has(sample) })
+    }
+  }
+
   var pooled = Map<Subject, List<Nanoseconds>>()
   for run in @runs {
     setup = run.sorted_setup()

@@ -216,6 +216,7 @@ test "any timings at all end in an answer that keeps the rules" (stretches: List
     run(times.size, criteria, build => if times[build] == 0 { none } else { water(times[build]) })
   for (first, last) in outcome.ranges() {
     expect times[first - 1] != 0 and times[last] != 0
+    expect times[first - 1] < times[last]
     fastest = times[..first].filter(time => time != 0).min() else panic("one was measured")
     expect times[last..].count(time => time > fastest) >= 3
   }
