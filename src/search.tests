@@ -395,3 +395,11 @@ test "on any schedule, a machine that's seen once is followed to both of its end
   expect ranges_on_some_builds(timed, timed[first_slow])
     == [(timed[first_slow - 1] + 1, timed[first_slow])]
 }
+
+test "a source or a shader that's in just one build costs few downloads, wherever it is" {
+  (only, lasting) = (each(0, 1, 100, 115, 399), each(23, 100))
+  odd_one = each(water(100, "s2"), report_on("A", [timing("water", 100), timing("fog", 100)]))
+  criteria = Criteria { min_rise: 5, lasting }
+  outcome = run(400, criteria, build => if build == only { odd_one } else { water(100) })
+  expect outcome.downloads() <= run(400, criteria, _ => water(100)).downloads() + 2 * 8
+}
