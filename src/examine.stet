@@ -162,19 +162,23 @@ fn edge_probes(series: [Measurement], coverage: Coverage, criteria: Criteria) ->
 }
 
 // Returns whether a series is often missing from the report after one that has it, as when its
-// machine only runs at night. One that has been seen just once may be such a series.
+// machine only runs at night.
 fn is_intermittent(series: [Measurement], coverage: Coverage) -> Bool {
   var lapses = 0
   for i in 1..series.size {
     if coverage.report_after(series[i - 1].build) != series[i].build { lapses += 1 }
   }
 
-  4 * lapses >= series.size - 1
+  lapses > 0 and 4 * lapses >= series.size - 1
 }
 
 // A few reports without an intermittent series don't show that it has broken off. So it's looked
 // for in all the `lasting` builds beyond each break, farthest first.
-fn resumption_probes(series: [Measurement], coverage: Coverage, criteria: Criteria) -> List<Probe> {
+pub fn resumption_probes(
+  series: [Measurement],
+  coverage: Coverage,
+  criteria: Criteria,
+) -> List<Probe> {
   var probes = List<Probe>()
   for i, measurement in series {
     build = measurement.build
