@@ -4,7 +4,7 @@ import ./samples { series_of }
 fn slowed_in(shader: Str, first: Int, last: Int, time: Int = 120) -> Slowed {
   series = series_of(List.filled(first, 100) + List.filled(last - first, 0) + [time, time, time])
   found = slowdown.establish(series[..first], series[first..], 5) else panic("it's a clear jump")
-  subject = Subject { setup: [], shader, source: "s1" }
+  subject = Subject { setup: Frozen.of([]), shader, source: "s1" }
   Slowed { subject, slowdown: found, latest: series[series.size - 1] }
 }
 

@@ -13,8 +13,8 @@ pub data Run { setup: Map<Text, Text>, shaders: List<Timing> }
 pub data Timing { name: Text, source: SourceId, nanoseconds: List<Nanoseconds> }
 pub type SourceId = Text where not it.is_empty(), "can't be empty"
 
-// A machine's properties, in order of their names.
-pub type Setup = List<(Text, Text)>
+// A machine's properties, in order of their names. Thousands of subjects share one.
+pub type Setup = Frozen<List<(Text, Text)>>
 
 // One source of one shader on one setup. Timings are comparable only if they have the same subject.
 pub data Subject { setup: Setup, shader: Text, source: Text }
@@ -24,7 +24,7 @@ fn Run.sorted_setup(self) -> Setup {
   claim every name, value in @setup { result.has((name, value)) }
   claim every property in result { @setup.get(property.0) == property.1 }
 
-  @setup.map((name, value) => (name, value)).sorted()
+  Frozen.of(@setup.map((name, value) => (name, value)).sorted())
 }
 
 pub spec fn Report.has_sample(self, subject: Subject, sample: Nanoseconds) -> Bool {
