@@ -7,6 +7,10 @@
   result) and 5%. Both are options. A slowdown that lasted and was fixed later is still reported.
 - **Has a slowdown "lasted" if only the newest result is fast again?** We take that result at its word,
   so a stray fast time there hides a slowdown of fewer than 23 builds until the next result comes.
+- **Should the survey survive one stray time?** It takes one build in 23, so a stray fast time can hide
+  a slowdown that was fixed within 45 builds. Taking two would double the survey's downloads.
+- **Is it good news if the newest builds have no results?** However many lack them, we judge the older
+  ones, may exit with 0, and only count the missing. The alternative is exit 3 past some limit.
 - **Which machines are "like"?** Those whose reports describe exactly the same setup. Their samples
   are pooled, whatever the machines are called.
 
@@ -27,18 +31,24 @@
 - A series needs six measured builds to show a slowdown. If none has six, there's no answer (exit 3).
 - A slowdown that's still there in a series' newest result counts as lasting after three builds, or a
   few more if that shader often spikes.
+- A slowdown that's fixed within `--lasting` builds isn't blamed, even if it soon comes back: its
+  return is. The fix is sure to be seen only if it holds for three builds, and an eighth of `--lasting`.
 - The end of a speedup that was over within `--lasting` builds isn't a slowdown. Nor is a slow creep.
-  But one or two slow builds at the start of a series may be a spike, so what follows them isn't
+  A speedup is over once the shader is back within `--min-rise`, or twice its noise, of where it was,
+  so a rise that takes back only part of one is a slowdown.
+  One or two slow builds at the start of a series may be a spike, so what follows them isn't
   taken for a speedup.
 - If missing results hide whether a slowdown lasted, and three builds show it, it's reported.
-- A series is taken to have broken off only where three reports in a row lack it.
+- A series is taken to have broken off only where three reports in a row lack it. If it's missing from
+  the next report a quarter of the time, or its setup was seen just once, it takes `--lasting` builds.
 - A measured build that fits neither side of a jump stays in the suspect range.
 - Shaders are grouped by their exact range, narrowest range first. Those whose range overlaps just
   one of the groups so far are shown under it as "perhaps", with their own range.
 - An undecided rise blames no build, and doesn't change the exit code.
 - A build that's listed twice, or pages that go round in a circle, end the run.
 - A call is tried up to four times if it times out, loses its connection, or gets a 429, 500, 502, 503
-  or 504. Any other failure ends the run at once.
+  or 504. Any other failure ends the run at once. That includes a body that was sent with no length
+  and cut off, which looks just like a damaged one.
 - One try at a report may take five minutes, and eight reports are downloaded at once.
 - A report may come compressed with gzip. Up to five redirects are followed, and only within
-  `ARCHIVE_URL`.
+  `ARCHIVE_URL`. A 404 or a 410 at the end of them means that the build has no results.
