@@ -3,8 +3,8 @@ import gzip
 import json
 import random
 import server/scenarios {
-  Behavior, FakeResponse, PeerRequest, Peers, checkpoint, peer_address, run_command, set_peer,
-  set_peer_behavior,
+  Behavior, CommandResult, FakeResponse, PeerRequest, Peers, checkpoint, peer_address, run_command,
+  set_peer, set_peer_behavior,
 }
 import ./audit
 import ./made_up_archive { MadeUpArchive }
@@ -74,6 +74,10 @@ fn report_body(build: Int, timed_like: Int) -> Text {
       report.Timing { name, source: "s1", nanoseconds: [time, time * 9, time] }
     }
   )
+  report_with(build, shaders)
+}
+
+fn report_with(build: Int, shaders: List<report.Timing>) -> Text {
   run = report.Run { setup: Map.of_pairs([("gpu", "A")]), shaders }
   json.encode(report.Report { build: "b{build}", runs: [run] })
 }
@@ -227,16 +231,16 @@ test "a call that fails in passing is tried up to four times" {
   })
 }
 
-// Has the build server list 600 builds, so that the next run takes a while.
-fn list_many_builds() {
-  ids = List.filled_by(600, build => json.object().put("id", "b{build}").finish())
+// Has the build server list this many builds in the next run.
+fn list_builds(count: Size) {
+  ids = List.filled_by(count, build => json.object().put("id", "b{build}").finish())
   page = json.object().raw_list("builds", ids).finish()
   Peers.script("builds/builds", [FakeResponse { body: page }])
 }
 
 test "a busy archive that turns away each first try still gives an answer" {
   with_servers(() => {
-    list_many_builds()
+    list_builds(600)
     for build in 0..600 {
       Peers.script("archive/reports/b{build}", [FakeResponse { status: 503, delay_ms: 1000 }])
     }
@@ -248,7 +252,7 @@ test "a busy archive that turns away each first try still gives an answer" {
 test "each call has its own four tries, however many others fail" {
   with_servers(() => {
     var rng = random.new(each(0..3))
-    list_many_builds()
+    list_builds(600)
     for build in 0..600 {
       failures = List.filled_by(rng.below(4), _ => {
         FakeResponse {
@@ -391,4 +395,47 @@ fn audit_drawn_archive(seed: u32) {
 
 test "with setups, edits and holes at once, all that's printed is true of the archive" (seed: u32) {
   with_servers(() => audit_drawn_archive(seed))
+}
+
+// ## One shader's history
+
+// Runs the command on the builds b0, b1 and so on, with these times. A time of 0 is a 404.
+fn run_on(times: [Int], arguments: Str = "") -> CommandResult {
+  list_builds(times.size)
+  for build, time in times {
+    var response = FakeResponse { status: 404 }
+    if time != 0 {
+      timing = report.Timing { name: "water", source: "s1", nanoseconds: [time] }
+      response = FakeResponse { body: report_with(build, [timing]) }
+    }
+
+    Peers.script("archive/reports/b{build}", [response])
+  }
+
+  run_command(arguments)
+}
+
+fn is_all_clear(result: CommandResult) -> Bool {
+  result.exit_code == 0 and result.stdout.starts_with("No lasting slowdown was found.\n")
+}
+
+fn flipping_time(build: Int) -> Int {
+  if build.pow(3) % 101 >= 71 { 1000 } else { 1300 }
+}
+
+test "no build is blamed for a shader that flips between two times" {
+  with_servers(() => {
+    expect is_all_clear(run_on(List.filled_by(300, build => flipping_time(build))))
+  })
+}
+
+test "a shader that flips can still slow down" {
+  with_servers(() => {
+    times = List.filled_by(300, build => flipping_time(build) * if build < 150 { 1 } else { 3 })
+    result = run_on(times, "--json")
+    groups = json.decode<audit.Output>(result.stdout).groups
+    expect result.exit_code == 1 and groups.size == 1
+    expect groups[0].slowed.size == 1 and groups[0].perhaps_slowed.is_empty()
+    expect audit.number(groups[0].suspects.first) <= 150 <= audit.number(groups[0].suspects.last)
+  })
 }
