@@ -1,4 +1,5 @@
-import ./samples { coverage_of, series_of }
+import random
+import ./samples { coverage_of, flipping_times, series_of }
 
 // A time of 0 is a build without results, and -1 is one that hasn't been asked about.
 fn findings_of(times: [Int]) -> Findings {
@@ -84,4 +85,18 @@ test "a shader that has grown noisy isn't judged by its quiet past" {
   for _ in 0..10 { times.extend([1000, 1035, 1000, 965]) }
   times.extend([1050, 1085, 1050, 1085, 1050])
   expect suspects(times).is_empty()
+}
+
+// In a large archive, other shaders' doubts can have every report downloaded.
+test "with every build measured, fewer than 1 in 200 flipping shaders get a build blamed" {
+  set_time_limit(120s)
+  var rng = random.new(1), blamed = 0
+  slow_share = each(0.1, 0.5, 0.9)
+  for _ in 0..400 {
+    times = flipping_times(edit rng, 1000, slow_share)
+    findings = examine(series_of(times), coverage_of(times), Criteria { min_rise: 5, lasting: 23 })
+    if not findings.slowdowns.is_empty() { blamed += 1 }
+  }
+
+  expect blamed * 200 < 400
 }

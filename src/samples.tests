@@ -19,6 +19,11 @@ pub fn jittered(edit rng: random.Rng, time: Int, noise: F64) -> Nanoseconds {
   (F64(time) * (noise * rng.normal()).exp()).round().to_int() else panic("the time is finite")
 }
 
+// Each build takes 1300 ns with a chance of `slow_share`, and otherwise 1000 ns.
+pub fn flipping_times(edit rng: random.Rng, build_count: Size, slow_share: F64) -> List<Int> {
+  List.filled_by(build_count, _ => if rng.chance(slow_share) { 1300 } else { 1000 })
+}
+
 // The coverage after asking about each of `times` but those in `unasked`. A time of 0 is a build
 // without results.
 pub fn coverage_of(times: [Int], unasked: [Int] = []) -> Coverage {

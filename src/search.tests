@@ -1,7 +1,7 @@
 // These tests search made-up archives whose slowdowns are known.
 import random
 import ./report { Run, Timing }
-import ./samples { jittered }
+import ./samples { flipping_times, jittered }
 
 const defaults = Criteria { min_rise: 5, lasting: 23 }
 
@@ -358,10 +358,39 @@ test "no mix of jumps and spikes hides a slowdown, while most of a series is ste
   expect run(times.size, defaults, build => water(times[build])).ranges() == expected
 }
 
+// ## Shaders that flip between two times
+
 test "a shader that flips between two times hasn't slowed" {
   var rng = random.new(each(0..20))
   times = List.filled_by(500, _ => if rng.chance(0.5) { 1000 } else { 1200 })
   expect run(times.size, defaults, build => water(times[build])).ranges().is_empty()
+}
+
+test "fewer than 1 in 200 flipping shaders get a build blamed, whatever share is slow" {
+  set_time_limit(120s)
+  var rng = random.new(1), blamed = 0
+  slow_share = each(0.1, 0.3, 0.5, 0.7, 0.8, 0.9)
+  for _ in 0..600 {
+    times = flipping_times(edit rng, 300, slow_share)
+    if not run(300, defaults, build => water(times[build])).slowed.is_empty() { blamed += 1 }
+  }
+
+  expect blamed * 200 < 600
+}
+
+test "a flipping shader whose times triple has just that slowdown" {
+  var rng = random.new(each(0..10))
+  times = flipping_times(edit rng, 300, each(0.1, 0.3, 0.5, 0.7, 0.8, 0.9))
+  culprit = 100 + rng.below(100)
+  outcome = run(300, defaults, build => water(times[build] * if build < culprit { 1 } else { 3 }))
+  expect outcome.ranges() is [(first, last)] and first <= culprit <= last
+}
+
+test "one stray time isn't flipping, even in a short series" {
+  stray = each(0, 1, 2, 3, 4, 9, 10)
+  outcome =
+    run(12, defaults, build => water(if (build < 6) == (build == stray) { 1300 } else { 1000 }))
+  expect outcome.ranges() == [(6, 6)]
 }
 
 // ## Machines that don't run on every build
