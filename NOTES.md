@@ -38,6 +38,9 @@
   so a rise that takes back only part of one is a slowdown.
   One or two slow builds at the start of a series may be a spike, so what follows them isn't
   taken for a speedup.
+- Flipping between two times is noise. If a series flips twice or more between the times on a rise's two
+  sides, and luck could have lined its builds up like that, the rise is undecided. A flip holds for one
+  or two measurements. One flip is only a stray time, and by rule 4 doesn't count, even in a short series.
 - If missing results hide whether a slowdown lasted, and three builds show it, it's reported.
 - A series is taken to have broken off only where three reports in a row lack it. If it's missing from
   the next report a quarter of the time, or its setup was seen just once, it takes `--lasting` builds.

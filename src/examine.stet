@@ -1,5 +1,6 @@
 // Decides what one series shows, and which further reports would settle its doubts.
 import ./coverage { Coverage, Probe }
+import ./flips { Explanation, TwoTimes }
 import ./history { Measurement, median_time }
 import ./levels { Level, estimate_noise, log_time, noise_ceiling, plausible_splits }
 import ./shape { Criteria, Shape, without_blips }
@@ -246,6 +247,13 @@ fn Examination.judge_change(self, index: Size) -> Verdict {
   slow = @shape.series[start + last_split..end]
   if @narrowing_probe(fast, slow) is some(probe) { return :needs(probe) }
   if @recovery_probe(slow[0].build) is some(probe) { return :needs(probe) }
+
+  match @explain_rise(index, TwoTimes { fast: median_time(before), slow: median_time(after) }) {
+    :flips => return @strengthen(start, split, end)
+    :likely_jump => if @strengthen(start, split, end) is :needs(probe) { return :needs(probe) }
+    :jump => {}
+  }
+
   :slowed(establish(fast, slow, @criteria.min_rise) else return @strengthen(start, split, end))
 }
 
@@ -281,6 +289,19 @@ fn Examination.may_be_spikes(self, before: [Measurement], after: [Measurement]) 
   still_slow =
     rest.find_where(later => not is_slower(later.time, baseline, @criteria.min_rise)) else rest.size
   @blip_rate.pow(F64(after.size + still_slow)) > max_chance_of_spikes
+}
+
+fn Examination.explain_rise(self, index: Size, times: TwoTimes) -> Explanation {
+  (earlier, later) = (@shape.levels[index - 1], @shape.levels[index])
+  flips.explain(@series, @with_blips(earlier), @with_blips(later), times)
+}
+
+// Returns where one of the shape's levels is in the whole series.
+fn Examination.with_blips(self, level: Level) -> Level {
+  Level {
+    start: @series.partition_point(other => other.build < @shape.series[level.start].build),
+    end: @series.partition_point(other => other.build <= @shape.series[level.end - 1].build),
+  }
 }
 
 fn log_rise(before: [Measurement], after: [Measurement]) -> F64 {
