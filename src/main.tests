@@ -439,3 +439,58 @@ test "a shader that flips can still slow down" {
     expect audit.number(groups[0].suspects.first) <= 150 <= audit.number(groups[0].suspects.last)
   })
 }
+
+// ## A farm that has stopped
+
+// Each build up to `newest` takes 1000 ns, and the rest have no report.
+fn stopped_after(newest: Int, build_count: Size = 200) -> List<Int> {
+  List.filled_by(build_count, build => if build <= newest { 1000 } else { 0 })
+}
+
+fn no_answer(message: Str) -> CommandResult {
+  CommandResult { exit_code: 3, stderr: "shader-slowed: {message}\n" }
+}
+
+test "a farm that stopped long ago gives no answer" {
+  with_servers(() => {
+    expect run_on(stopped_after(39, 1000)) == no_answer("no results after b39 (960 builds)")
+  })
+}
+
+test "a few newest builds without results are pointed out" {
+  with_servers(() => {
+    (arguments, searched, next_line): (Str, Str, Str) = each(
+      ("", "200 builds, b0 to b199", "No results after b177 (22 builds).\nUsed"),
+      ("--to b178", "179 builds, b0 to b178", "No results after b177 (1 build).\nUsed"),
+      ("--to b177", "178 builds, b0 to b177", "Used"),
+    )
+    result = run_on(stopped_after(177), arguments)
+    expect is_all_clear(result) and result.stdout.contains("Searched {searched}.\n{next_line}")
+
+    output = json.parse(run_on(stopped_after(177), "--json {arguments}").stdout)
+    expect output.at("summary").at("newest_with_results").text() == "b177"
+  })
+}
+
+test "--lasting builds without results are too many, counting a skipped one" {
+  with_servers(() => {
+    expect run_on(stopped_after(177), each("--skip b177", "--skip b177 --json"))
+      == no_answer("no results after b176 (23 builds)")
+    expect is_all_clear(run_on(stopped_after(177), "--skip b177 --lasting 24"))
+  })
+}
+
+test "a slowdown from before the farm stopped is still reported" {
+  with_servers(() => {
+    result = run_on(List.filled(50, 1000) + List.filled(50, 1300) + List.filled(100, 0))
+    expect result.exit_code == 1 and headings(result.stdout) == ["1 shader slowed at build b50:"]
+    expect result.stdout.contains("b0 to b199.\nNo results after b99 (100 builds).\n")
+  })
+}
+
+test "too few results are named before a farm that has stopped" {
+  with_servers(() => {
+    expect run_on(stopped_after(each(-1, 4)))
+      == no_answer("too few results: no shader was measured alike on 6 builds")
+  })
+}
