@@ -104,6 +104,13 @@ fn run(options: Options) -> Bool {
   claim before io.write_stdout(_) { BuildServer.build_order returned _ and search.run returned _ }
   claim if succeeds { io.write_stdout returned _ }
 
+  // **Good news needs a result from one of the newest `lasting` builds** that were searched.
+  claim if succeeds and not result {
+    any chosen_builds(_, _) returned builds {
+      search.has_results_from(builds.size - options.lasting)
+    }
+  }
+
   (server, reports) = connect() catch e { fail Failure.bad_usage("{e}") }
   order = server.build_order() catch e { fail Failure.no_answer("can't get the build order: {e}") }
   builds = chosen_builds(order, options)

@@ -494,3 +494,30 @@ test "too few results are named before a farm that has stopped" {
       == no_answer("too few results: no shader was measured alike on 6 builds")
   })
 }
+
+test "however the newest builds lack results, only fewer than --lasting may" (seed: u32) {
+  with_servers(() => {
+    var rng = random.new(seed)
+    (newest, lasting) = (20 + rng.below(20), 3 + rng.below(25))
+    lacking = if rng.chance(0.5) { lasting - rng.below(2) } else { rng.below(60) }
+    var arguments = "--from b{rng.below(15)} --to b{newest + lacking} --lasting {lasting}"
+    for build in newest + 1..=newest + lacking {
+      call = "archive/reports/b{build}"
+      unmeasured = report.Timing { name: "water", source: "s1", nanoseconds: [] }
+      match rng.below(4) {
+        0 => arguments.add(" --skip b{build}")
+        1 => Peers.script(call, [FakeResponse { status: 404 }])
+        2 => Peers.script(call, [FakeResponse { status: 410 }])
+        else => Peers.script(call, [FakeResponse { body: report_with(build, [unmeasured]) }])
+      }
+    }
+
+    result = run_command(arguments)
+    gap = "results after b{newest} ({lacking.with_noun("build")})"
+    if lacking >= lasting {
+      expect result == no_answer("no {gap}")
+    } else {
+      expect is_all_clear(result) and result.stdout.contains("\nNo {gap}.\n") == (lacking > 0)
+    }
+  })
+}

@@ -36,6 +36,15 @@ spec fn were_measured(subject: Subject, measurements: [Measurement]) -> Bool {
   every measurement in measurements { was_measured(subject, measurement) }
 }
 
+// Whether a report with a sample was downloaded for the build at `start`, or for a later one.
+pub spec fn has_results_from(start: Int) -> Bool {
+  any ask(build, _) returned some(report) {
+    build >= start and any run in report.runs {
+      any timing in run.shaders { not timing.nanoseconds.is_empty() }
+    }
+  }
+}
+
 spec fn is_faithful(history: History) -> Bool {
   every subject, series in history.series { were_measured(subject, series) }
 }
