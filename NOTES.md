@@ -9,8 +9,6 @@
   so a stray fast time there hides a slowdown of fewer than 23 builds until the next result comes.
 - **Should the survey survive one stray time?** It takes one build in 23, so a stray fast time can hide
   a slowdown that was fixed within 45 builds. Taking two would double the survey's downloads.
-- **Is it good news if the newest builds have no results?** However many lack them, we judge the older
-  ones, may exit with 0, and only count the missing. The alternative is exit 3 past some limit.
 - **Which machines are "like"?** Those whose reports describe exactly the same setup. Their samples
   are pooled, whatever the machines are called.
 
@@ -22,6 +20,7 @@
 4. A clear, lasting slowdown is found, and the build that caused it is in the range that's reported.
 5. No report is downloaded twice, and beyond a first survey, only where there's doubt.
 6. A server's failure is never taken for a build without results, or for "nothing slowed down".
+7. It never exits with 0 when the newest `--lasting` builds that it searched all lack results.
 
 ## Other rules
 - A setup is the same only if every property is, in any order. A report with an empty setup, an empty

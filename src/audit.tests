@@ -24,6 +24,7 @@ pub data Summary {
   builds: Int,
   reports: Int,
   builds_without_results: Int,
+  newest_with_results: Text,
   series: Int,
   series_too_short: Int,
 }

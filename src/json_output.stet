@@ -28,6 +28,7 @@ data Summary {
   builds: Int,
   reports: Int,
   builds_without_results: Int,
+  newest_with_results: Text,
   series: Int,
   series_too_short: Int,
 }
@@ -46,6 +47,7 @@ pub fn render(outcome: Outcome, builds: [Text]) -> Text {
       builds: builds.size,
       reports: outcome.coverage.count(:reported),
       builds_without_results: outcome.coverage.count(:missing),
+      newest_with_results: builds[outcome.newest_with_results else panic("an answer has results")],
       series: outcome.series_count,
       series_too_short: outcome.short_series_count,
     },

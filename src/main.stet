@@ -6,6 +6,7 @@ import cli
 import error
 import io
 import settings
+import system
 import ./archive { Archive }
 import ./build_server { BuildServer }
 import ./json_output
@@ -93,6 +94,14 @@ fn search_archive(reports: Archive, builds: [Text], options: Options) -> Outcome
     fail Failure.no_answer(
       "too few results: no shader was measured alike on {2 * min_builds} builds"
     )
+  }
+
+  // And so would a farm that has stopped.
+  newest = outcome.newest_with_results else panic("there's a series")
+  lacking = builds.size - 1 - newest
+  if lacking >= options.lasting and outcome.slowed.is_empty() {
+    count = system.unquoted_line(lacking.with_noun("build", "builds"))
+    fail Failure.no_answer("no results after {builds[newest]} ({count})")
   }
 
   outcome

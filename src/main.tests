@@ -148,7 +148,7 @@ test "--json has the groups and their measurements" {
         + `{"build":"b74","nanoseconds":1200,"samples":3}]},`
         + `"latest":{"build":"b74","nanoseconds":1200,"samples":3}}],"perhaps_slowed":[]}],`
         + `"undecided":[],"summary":{"builds":8,"reports":6,"builds_without_results":2,`
-        + `"series":3,"series_too_short":0}}`
+        + `"newest_with_results":"b74","series":3,"series_too_short":0}}`
         + "\n"
   })
 }
@@ -385,6 +385,8 @@ fn audit_drawn_archive(seed: u32) {
   )
   expect Set.of(downloaded).size == downloaded.size
   expect downloaded.all(build => searched.has(build))
+  expect audit.number(output.summary.newest_with_results)
+    == searched.last_where(build => archive.has_results(build))
   audit.check_evidence(output, archive, downloaded)
   audit.check_slowdowns(output, archive, searched, downloaded)
 
@@ -454,6 +456,7 @@ fn no_answer(message: Str) -> CommandResult {
 test "a farm that stopped long ago gives no answer" {
   with_servers(() => {
     expect run_on(stopped_after(39, 1000)) == no_answer("no results after b39 (960 builds)")
+    expect run_on(stopped_after(39, 1040)) == no_answer("no results after b39 (1,000 builds)")
   })
 }
 

@@ -19,7 +19,8 @@ pub data Outcome {
   slowed: List<Slowed> = [],
   doubtful: List<Doubtful> = [],
   series_count: Size,
-  short_series_count: Size,  // those that have too few measurements to show any slowdown
+  short_series_count: Size,    // those that have too few measurements to show any slowdown
+  newest_with_results: Size?,  // none only if there are no series
 }
 
 type Search { coverage: Coverage, history: History, criteria: Criteria }
@@ -90,6 +91,8 @@ pub fn run<E>(
   claim if succeeds {
     every slowed in result.slowed { slowed.slowdown.has_three_slow_builds(criteria.min_rise) }
   }
+
+  claim if succeeds and result.newest_with_results is some(newest) { has_results_from(newest) }
 
   // **No report is downloaded twice.** A batch has no build that an earlier one asked for.
   claim before Search.fetch_batch(_, batch, _) {
@@ -254,11 +257,15 @@ fn Search.outcome(self) -> Outcome {
   }
 
   claim every slowed in result.slowed { slowed.slowdown.has_three_slow_builds(@criteria.min_rise) }
+  claim if result.newest_with_results is some(newest) {
+    any _, series in @history.series { series.any(measurement => measurement.build == newest) }
+  }
 
   var outcome = Outcome {
     coverage: @coverage,
     series_count: @history.series.size,
     short_series_count: @history.series.count((_, series) => series.size < 2 * min_builds),
+    newest_with_results: @history.series.map((_, series) => series[series.size - 1].build).max(),
   }
 
   for subject, series in @history.series {

@@ -98,8 +98,16 @@ fn time_text(time: Nanoseconds) -> Text {
 fn summary_lines(outcome: Outcome, builds: [Text]) -> List<Text> {
   reports = outcome.coverage.count(:reported).with_noun("report", "reports")
   missing = outcome.coverage.count(:missing).with_noun("build", "builds")
-  [
-    "Searched {builds.size.with_noun("build", "builds")}, {builds[0]} to {builds[builds.size - 1]}.",
+  last = builds.size - 1
+  var lines: List<Text> = [
+    "Searched {builds.size.with_noun("build", "builds")}, {builds[0]} to {builds[last]}.",
+  ]
+  if outcome.newest_with_results is some(newest) and newest < last {
+    lacking = (last - newest).with_noun("build", "builds")
+    lines.push("No results after {builds[newest]} ({lacking}).")
+  }
+
+  lines + [
     "Used {reports}, and came across {missing} without results.",
     "Followed {outcome.series_count.with_commas()} series, {outcome.short_series_count.with_commas()} of them too short to judge.",
   ]
