@@ -524,3 +524,24 @@ test "however the newest builds lack results, only fewer than --lasting may" (se
     }
   })
 }
+
+// ## A fast time in the newest result
+
+fn slow_from(first: Int, last: Int) -> List<Int> {
+  List.filled_by(200, build => if first <= build <= last { 1300 } else { 1000 })
+}
+
+test "one fast result at the end doesn't clear a slowdown" {
+  with_servers(() => {
+    culprit = each(185, 190)
+    result = run_on(slow_from(culprit, 198))
+    expect result.exit_code == 1 and result.stdout.contains("latest: b199 1000 ns\n")
+    expect headings(result.stdout) == ["1 shader slowed at build b{culprit}:"]
+  })
+}
+
+test "three fast results at the end are a fix, and two slow ones are no slowdown" {
+  with_servers(() => {
+    expect is_all_clear(run_on(each(slow_from(185, 196), slow_from(197, 198))))
+  })
+}
