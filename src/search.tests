@@ -432,3 +432,40 @@ test "a source or a shader that's in just one build costs few downloads, whereve
   outcome = run(400, criteria, build => if build == only { odd_one } else { water(100) })
   expect outcome.downloads() <= run(400, criteria, _ => water(100)).downloads() + 2 * 8
 }
+
+// ## A fast time at the end of a series
+
+// Searches 300 builds, where only those in `times` have a result for the shader. Of the others,
+// those before `report_count` still have a report.
+fn search_series(times: Map<Int, Int>, report_count: Int) -> Outcome {
+  run(300, defaults, build => {
+    if times.get(build) is some(time) {
+      return report_on("A", [timing("fog", 50), timing("water", time)])
+    }
+
+    if build < report_count { report_on("A", [timing("fog", 50)]) } else { none }
+  })
+}
+
+test "however a series ends, one more fast result leaves its slowdown as it was" (seed: u32) {
+  var rng = random.new(seed)
+  (last, report_count) = (if rng.chance(0.5) { 299 } else { 250 + rng.below(50) }, each(0, 300))
+  skip_chance = if rng.chance(0.5) { 0.0 } else { 0.3 }
+  builds = List
+    .filled_by(last, build => build)
+    .filter(build => build % 2 == 0 or not rng.chance(skip_chance))
+  first_slow = builds.size - 3 - rng.below(30)
+  slow_time = 110_000 + rng.below(100_000)
+
+  var times = Map<Int, Int>()
+  for i, build in builds {
+    times[build] = jittered(edit rng, if i < first_slow { 100_000 } else { slow_time }, 0.003)
+  }
+
+  expected: List<(Size, Size)> = [(builds[first_slow - 1] + 1, builds[first_slow])]
+  expect search_series(times, report_count).ranges() == expected
+
+  times[last] = each(50_000, 100_000, 104_000)
+  outcome = search_series(times, report_count)
+  expect outcome.ranges() == expected and outcome.slowed[0].latest.build == last
+}
