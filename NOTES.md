@@ -5,8 +5,6 @@
   src/build_server.stet, src/archive.stet and src/report.stet know it.
 - **How long is "lasting", and how large is a "jump"?** We chose 23 builds (or up to the newest
   result) and 5%. Both are options. A slowdown that lasted and was fixed later is still reported.
-- **Has a slowdown "lasted" if only the newest result is fast again?** We take that result at its word,
-  so a stray fast time there hides a slowdown of fewer than 23 builds until the next result comes.
 - **Should the survey survive one stray time?** It takes one build in 23, so a stray fast time can hide
   a slowdown that was fixed within 45 builds. Taking two would double the survey's downloads.
 - **Which machines are "like"?** Those whose reports describe exactly the same setup. Their samples
@@ -29,7 +27,8 @@
 - Of an even number of samples, the median is the faster of the middle two.
 - A series needs six measured builds to show a slowdown. If none has six, there's no answer (exit 3).
 - A slowdown that's still there in a series' newest result counts as lasting after three builds, or a
-  few more if that shader often spikes.
+  few more if that shader often spikes. One fast result at the end of a series isn't a fix, but two are.
+  Nor does one clear an undecided rise, unless that rise is a single build.
 - A slowdown that's fixed within `--lasting` builds isn't blamed, even if it soon comes back: its
   return is. The fix is sure to be seen only if it holds for three builds, and an eighth of `--lasting`.
 - The end of a speedup that was over within `--lasting` builds isn't a slowdown. Nor is a slow creep.

@@ -63,17 +63,37 @@ pub fn examine(series: [Measurement], coverage: Coverage, criteria: Criteria) ->
   claim every rise in result.undecided { is_drawn_from(rise.before, rise.after, series) }
   claim every found in result.slowdowns { found.has_three_slow_builds(criteria.min_rise) }
 
-  var findings = Findings { probes: edge_probes(series, coverage, criteria) }
-  if findings.probes.is_empty() and is_intermittent(series, coverage) {
-    findings.probes = resumption_probes(series, coverage, criteria)
+  var findings = judge_series(series, coverage, criteria)
+  var probes = end_probes(series, coverage, criteria) + findings.probes
+
+  // One fast result at the end may be a stray, so it mustn't clear anything. But it can't just be
+  // dropped, since in a noisy series it may be one of the slow builds that a slowdown needs.
+  if series.last_items(2) is [previous, last] and looks_faster(last, previous, criteria) {
+    without_last = judge_series(series[..series.size - 1], coverage, criteria)
+    probes.extend(without_last.probes)
+    if without_last.gravity() > findings.gravity() { findings = without_last }
   }
 
+  Findings { ..findings, probes }
+}
+
+// Taking back half of the smallest rise is enough to pass for a fix.
+fn looks_faster(measurement: Measurement, other: Measurement, criteria: Criteria) -> Bool {
+  log_time(other.time) - log_time(measurement.time) >= criteria.log_rise() / 2.0
+}
+
+// Slowdowns count first, and then undecided rises that are more than one spike.
+fn Findings.gravity(self) -> (Int, Int) {
+  (@slowdowns.size, @undecided.count(rise => rise.after.size > 1))
+}
+
+fn judge_series(series: [Measurement], coverage: Coverage, criteria: Criteria) -> Findings {
+  claim every found in result.slowdowns { is_drawn_from(found.before, found.after, series) }
+  claim every rise in result.undecided { is_drawn_from(rise.before, rise.after, series) }
+  claim every found in result.slowdowns { found.has_three_slow_builds(criteria.min_rise) }
+
+  var findings = Findings {}
   if series.size == 1 { return findings }
-
-  // Its opening may move until its ends are found.
-  if findings.probes.is_empty() and opening_probe(series, coverage, criteria) is some(probe) {
-    findings.probes.push(probe)
-  }
 
   // Without a floor, a very steady shader would get a new level for each trifling change.
   noise_floor = criteria.log_rise() / 6.0
@@ -134,6 +154,19 @@ pub spec fn is_drawn_from(
   series: [Measurement],
 ) -> Bool {
   (every earlier in before { series.has(earlier) }) and (every later in after { series.has(later) })
+}
+
+// Finds where a series starts and ends, and only then fills in the builds there.
+fn end_probes(series: [Measurement], coverage: Coverage, criteria: Criteria) -> List<Probe> {
+  var probes = edge_probes(series, coverage, criteria)
+  if probes.is_empty() and is_intermittent(series, coverage) {
+    probes = resumption_probes(series, coverage, criteria)
+  }
+
+  if not probes.is_empty() or series.size == 1 { return probes }
+  if opening_probe(series, coverage, criteria) is some(probe) { probes.push(probe) }
+  if closing_probe(series, coverage, criteria) is some(probe) { probes.push(probe) }
+  probes
 }
 
 // A series breaks off where its source or its setup changes, and nothing beyond can be compared
@@ -215,6 +248,16 @@ fn opening_probe(series: [Measurement], coverage: Coverage, criteria: Criteria) 
   }
 
   Probe { ..try coverage.bisect(start, end), aim: start }
+}
+
+// A stray fast time in a series' last measurement would hide a slowdown that began since the one
+// before. So the result just before it is measured too, unless the series had broken off there.
+fn closing_probe(series: [Measurement], coverage: Coverage, criteria: Criteria) -> Probe? {
+  last = series.size - 1
+  if is_break(series, last, criteria) { return none }
+
+  probe = try coverage.bisect(series[last - 1].build + 1, series[last].build)
+  Probe { ..probe, aim: probe.end - 1 }
 }
 
 // Judges the change into the level at `index`. Narrowing costs the most downloads, so it waits
@@ -352,6 +395,12 @@ fn Examination.strengthen(self, start: Size, split: Size, end: Size) -> Verdict 
   }
 
   if not @is_large(before, after) { return :no_slowdown }
+
+  // If the last fast time was a stray, the rise began earlier, and has more builds to show it.
+  if neighbor_probe(before.last_items(2), after[..1], @coverage) is some(probe) {
+    return :needs(probe)
+  }
+
   :undecided(Undecided { before: copy before, after: copy after })
 }
 

@@ -58,13 +58,32 @@ test "it looks beside a spike only while the spike may have lasted" {
 }
 
 test "a series with few measurements asks for more" {
-  expect aims([100, 100, 100, -1, 100, -1, -1, -1, 100]) == [6]
+  expect aims([100, 100, 100, -1, 100, -1, -1, -1, 100, 100]) == [6]
 }
 
 test "it fills in a series' first three measurements" {
   rest: List<Int> = [100, 100, 100, 100, 100, 100, 100, 100]
   expect findings_of([100, 0, -1, -1] + rest).probes == [Probe { start: 0, end: 5, aim: 0 }]
   expect findings_of([100, 0, 100, 0, 100, -1] + rest).probes.is_empty()
+}
+
+test "it fills in before a series' last measurement, and before the last fast one of an undecided rise" {
+  steady: List<Int> = [100, 100, 100, 100, 100, 100, 100, 100, -1, -1, -1]
+  expect aims(steady + [100]) == [10]
+  expect aims(steady + [100, 100]).is_empty()
+  expect aims(steady + [100, 150]) == [10]
+}
+
+test "a fast last result doesn't clear an undecided rise, but it does end a spike" {
+  steady = List.filled(12, 100)
+  expect findings_of(steady + [150, 150, 100]).undecided.size == 1
+  expect findings_of(steady + [150, 100]).undecided.is_empty()
+}
+
+test "a last result that's only a little faster still counts as a slow build" {
+  var times = List<Int>()
+  for _ in 0..10 { times.extend([1000, 1030, 1000, 970]) }
+  expect suspects(times + [1500, 1540, 1460]) == [(40, 40)]
 }
 
 test "it looks for the ends of a series that other reports don't have" {

@@ -106,7 +106,7 @@ test "it finds the slowdowns from a few reports, and asks for none twice" {
     result = run_command("")
     expect result.exit_code == 1 and result.stderr == ""
     expect headings(result.stdout) == all_headings
-    expect Peers.asked.size == 37 and Set.of(Peers.asked).size == Peers.asked.size
+    expect Peers.asked.size == 38 and Set.of(Peers.asked).size == Peers.asked.size
   })
 }
 

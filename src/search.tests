@@ -23,16 +23,16 @@ fn Outcome.ranges(self) -> List<(Size, Size)> {
 
 fn Outcome.downloads(self) -> Int { @coverage.count(:reported) }
 
-test "a steady history costs only the survey, and the two builds after its first" {
+test "a steady history costs only the survey, the two builds after its first and one before its last" {
   outcome = run(1000, defaults, _ => water(100))
-  expect outcome.ranges().is_empty() and outcome.downloads() == 45 + 2
+  expect outcome.ranges().is_empty() and outcome.downloads() == 45 + 3
 }
 
 test "a jump is pinned to its build, wherever it is, with few more downloads" {
   culprit = each(3..198)
   outcome = run(200, defaults, build => water(if build < culprit { 100 } else { 105 }))
   expect outcome.ranges() == [(culprit, culprit)]
-  expect outcome.downloads() <= 27
+  expect outcome.downloads() <= 28
 }
 
 test "a slowdown that was fixed is found if it lasted, and only then" {
@@ -89,7 +89,7 @@ test "three slow builds at the start are a baseline, so a short speedup after th
 
 test "a source that's back after one build and a long break doesn't cost the reports between" {
   outcome = run(1000, defaults, build => water(100, if 0 < build < 700 { "s2" } else { "s1" }))
-  expect outcome.downloads() == 57
+  expect outcome.downloads() == 58
 }
 
 test "one spike, wherever it is, neither hides a slowdown nor moves the blame" {
@@ -222,7 +222,8 @@ test "any timings at all end in an answer that keeps the rules" (stretches: List
   }
 }
 
-// Each download takes a second. The survey gets its two ends last, and two more follow one by one.
+// Each download takes a second. The survey gets its two ends last, and three more follow in two
+// rounds.
 test "eight reports are downloaded at once" {
   (surveyed, batches) = each((16 + 2, 2 + 1), (17 + 2, 3 + 1))
   start = Clock.monotonic()
@@ -231,7 +232,7 @@ test "eight reports are downloaded at once" {
     water(100)
   })
 
-  expect outcome.downloads() == surveyed + 2
+  expect outcome.downloads() == surveyed + 3
   expect (Clock.monotonic() - start).seconds() == batches + 2
 }
 
@@ -468,4 +469,20 @@ test "however a series ends, one more fast result leaves its slowdown as it was"
   times[last] = each(50_000, 100_000, 104_000)
   outcome = search_series(times, report_count)
   expect outcome.ranges() == expected and outcome.slowed[0].latest.build == last
+}
+
+// The steady shader has the builds before the newest downloaded, whatever the other one shows.
+test "a stray fast time in any of the newest few builds doesn't hide a young slowdown" {
+  (culprit, stray) = (each(277..292), each(294..300))
+  times = Map.of_pairs(List.filled_by(300, build => {
+    (Int(build), if build < culprit or build == stray { 1000 } else { 1300 })
+  }))
+
+  expect search_series(times, 300).ranges() == [(culprit, culprit)]
+}
+
+test "a little noise in the newest builds costs a steady shader at most 50 downloads in all" {
+  newest = List.filled_by(5, _ => each(985, 1000, 1015))
+  outcome = run(1000, defaults, build => water(newest.get(build - 995) else 1000))
+  expect outcome.downloads() <= 50
 }
