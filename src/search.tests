@@ -486,3 +486,20 @@ test "a little noise in the newest builds costs a steady shader at most 50 downl
   outcome = run(1000, defaults, build => water(newest.get(build - 995) else 1000))
   expect outcome.downloads() <= 50
 }
+
+// ## Memory
+
+// The limit leaves room for the series, but not for a copy of the setup in each one.
+test "memory doesn't grow with a setup's properties times its shaders" {
+  set_time_limit(120s)
+  (property_count, shader_count) = each((300, 5000), (5000, 300))
+  setup = Map.of_pairs(List.filled_by(property_count, i => ("property-{i}", "value-{i}")))
+  shaders = List.filled_by(shader_count, i => timing("shader-{i}", 1000))
+  report = Report { build: "", runs: [Run { setup, shaders }] }
+
+  outcome = tasks.isolated(limits: tasks.Limits { memory: 32 << 20 }, () => {
+    run(200, defaults, _ => some(report))
+  })
+
+  expect outcome.series_count == shader_count and outcome.slowed.is_empty()
+}
