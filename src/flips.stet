@@ -11,8 +11,10 @@ import ./slowdown { min_builds }
 const max_chance_of_flips = 0.001
 
 // A survey can miss most of a shader's flips. So a rise gets more measurements until its own chance
-// is this low.
-const negligible_chance = 1e-8
+// is negligible. That takes fewer if no flip has been seen at all.
+fn negligible_chance(flip_count: Int) -> F64 {
+  if flip_count == 0 { 1e-5 } else { 1e-8 }
+}
 
 // The typical times before and after a rise.
 pub data TwoTimes { fast: Nanoseconds, slow: Nanoseconds } where fast < slow
@@ -45,7 +47,7 @@ pub fn explain(
 
   // One flip is only a stray time, which any shader may have.
   if flip_count > 1 and chance * places > max_chance_of_flips { return :flips }
-  if chance > negligible_chance { :likely_jump } else { :jump }
+  if chance > negligible_chance(flip_count) { :likely_jump } else { :jump }
 }
 
 // Returns where a measurement is on a scale that has the fast time at 0, and the slow one at 1.

@@ -387,6 +387,15 @@ test "a flipping shader whose times triple has just that slowdown" {
   expect outcome.ranges() is [(first, last)] and first <= culprit <= last
 }
 
+test "ruling out flips costs nothing for a long slowdown that was fixed" {
+  culprit = each(184..207)
+  unfixed = run(400, defaults, build => water(if culprit <= build { 1300 } else { 1000 }))
+  fixed = run(400, defaults, build => water(if culprit <= build < 300 { 1300 } else { 1000 }))
+
+  // Any speedup costs three.
+  expect fixed.ranges() == [(culprit, culprit)] and fixed.downloads() <= unfixed.downloads() + 3
+}
+
 test "one stray time isn't flipping, even in a short series" {
   stray = each(0, 1, 2, 3, 4, 9, 10)
   outcome =
