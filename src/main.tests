@@ -174,6 +174,19 @@ test "a mistake by the user exits with 2, and downloads nothing" {
   })
 }
 
+test "without any servers, the mistake is named" {
+  scenarios.run(main, autostart: false, () => {
+    (arguments, named): (Str, Str) = each(
+      ("--json", "BUILDS_URL"),
+      ("--skip b177 --lasting 24", "BUILDS_URL"),
+      ("--lasting 2", "--lasting"),
+      ("--to", "--to"),
+    )
+    result = run_command(arguments)
+    expect result.exit_code == 2 and result.stdout == "" and result.stderr.contains(named)
+  })
+}
+
 test "a server that fails gives no answer at all" {
   with_servers(() => {
     set_peer(each("builds", "archive"), :status(each(401, 404, 500, 503)))
