@@ -1,14 +1,7 @@
 # Notes
 
 ## Open questions
-- **What do the two servers speak?** SPEC.md gives no API, so README.md defines a small one. Only
-  src/build_server.stet, src/archive.stet and src/report.stet know it.
-- **How long is "lasting", and how large is a "jump"?** We chose 23 builds (or up to the newest
-  result) and 5%. Both are options. A slowdown that lasted and was fixed later is still reported.
-- **Should the survey survive one stray time?** It takes one build in 23, so a stray fast time can hide
-  a slowdown that was fixed within 45 builds. Taking two would double the survey's downloads.
-- **Which machines are "like"?** Those whose reports describe exactly the same setup. Their samples
-  are pooled, whatever the machines are called.
+None.
 
 ## Rules that must always hold
 1. Timings from different machine setups, or from different sources of a shader, are never compared.
@@ -16,19 +9,23 @@
 3. A single build is blamed only when both it and the build just before it were measured, for that
    shader on that setup.
 4. A clear, lasting slowdown is found, and the build that caused it is in the range that's reported.
-5. No report is downloaded twice, and beyond a first survey, only where there's doubt.
+5. No report is downloaded twice, and beyond a first survey, only where there's doubt. A steady
+   shader's 1,000 builds take at most 50 downloads.
 6. A server's failure is never taken for a build without results, or for "nothing slowed down".
 7. It never exits with 0 when the newest `--lasting` builds that it searched all lack results.
 
 ## Other rules
-- A setup is the same only if every property is, in any order. A report with an empty setup, an empty
-  source, a time outside 1 to 10^15 ns or another build's id is refused, and so ends the run.
+- Machines are alike only if every property of their setups is, in any order. Their samples are pooled.
+- A report with an empty setup, an empty source, a time outside 1 to 10^15 ns or another build's id is
+  refused, and so ends the run.
 - A report with no samples counts as a build without results, and so does a skipped build.
 - Of an even number of samples, the median is the faster of the middle two.
 - A series needs six measured builds to show a slowdown. If none has six, there's no answer (exit 3).
+  That reason is given even if rule 7 applies too.
 - A slowdown that's still there in a series' newest result counts as lasting after three builds, or a
   few more if that shader often spikes. One fast result at the end of a series isn't a fix, but two are.
-  Nor does one clear an undecided rise, unless that rise is a single build.
+  One doesn't clear an undecided rise either, unless that rise is a single build.
+- A slowdown that lasted is still reported if it was fixed later.
 - A slowdown that's fixed within `--lasting` builds isn't blamed, even if it soon comes back: its
   return is. The fix is sure to be seen only if it holds for three builds, and an eighth of `--lasting`.
 - The end of a speedup that was over within `--lasting` builds isn't a slowdown. Nor is a slow creep.
