@@ -40,7 +40,7 @@ fn Change.series(self) -> Series {
 
 fn Change.range(self) -> Suspects { @suspects else panic("a slowdown has suspects") }
 
-fn Output.slowdowns(self) -> List<Change> {
+pub fn Output.slowdowns(self) -> List<Change> {
   @groups.flat_map(group => group.slowed + group.perhaps_slowed)
 }
 
@@ -94,12 +94,17 @@ fn true_point(archive: MadeUpArchive, change: Change, build: Int) -> Point {
 }
 
 // Compares the slowdowns with those that a reader of all the `searched` builds' reports would find.
-pub fn check_slowdowns(output: Output, archive: MadeUpArchive, searched: [Int], downloaded: [Int]) {
+pub fn check_slowdowns(
+  slowdowns: [Change],
+  archive: MadeUpArchive,
+  searched: [Int],
+  downloaded: [Int],
+) {
   for series in archive.all_series() {
     measured = archive.measured(series, searched)
     fast = measured.filter(build => build < archive.culprit(series))
     slow = measured.filter(build => build >= archive.culprit(series))
-    found = output.slowdowns().filter(change => change.series() == series)
+    found = slowdowns.filter(change => change.series() == series)
     ranges = found.map(change => (number(change.range().first), number(change.range().last)))
 
     if fast.size < 3 or slow.size < 3 {

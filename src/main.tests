@@ -385,23 +385,30 @@ fn audit_drawn_archive(seed: u32) {
   var rng = random.new(seed)
   archive = MadeUpArchive.new(edit rng)
   (from, to, skipped) = (rng.below(20), 99 - rng.below(20), rng.below(100))
-  options = "--from b{from} --to b{to} --skip b{skipped} --lasting {3 + rng.below(25)}"
+  lasting = 3 + rng.below(25)
+  options = "--from b{from} --to b{to} --skip b{skipped} --lasting {lasting}"
   searched = List.filled_by(to + 1 - from, i => from + i).filter(build => build != skipped)
 
   serve_once(archive, edit rng)
   result = run_command("--json {options}")
-  output = json.decode<audit.Output>(result.stdout)
-  expect result.exit_code == if output.groups.is_empty() { 0 } else { 1 }
-
   downloaded = Peers.calls.filter_map(
     call => call.strip_prefix("archive/reports/").map(id => audit.number(id))
   )
   expect Set.of(downloaded).size == downloaded.size
   expect downloaded.all(build => searched.has(build))
-  expect audit.number(output.summary.newest_with_results)
-    == searched.last_where(build => archive.has_results(build))
+
+  newest = searched.last_where(build => archive.has_results(build)) else panic("most builds do")
+  if to - newest >= lasting and result.exit_code != 1 {
+    expect result == no_answer("no results after b{newest} ({to - newest} builds)")
+    audit.check_slowdowns([], archive, searched, downloaded)
+    return
+  }
+
+  output = json.decode<audit.Output>(result.stdout)
+  expect result.exit_code == if output.groups.is_empty() { 0 } else { 1 }
+  expect output.summary.newest_with_results == "b{newest}"
   audit.check_evidence(output, archive, downloaded)
-  audit.check_slowdowns(output, archive, searched, downloaded)
+  audit.check_slowdowns(output.slowdowns(), archive, searched, downloaded)
 
   serve_once(archive, edit rng)
   expected = audit.expected_lines(output).join("\n") + "\n"
@@ -410,6 +417,10 @@ fn audit_drawn_archive(seed: u32) {
 
 test "with setups, edits and holes at once, all that's printed is true of the archive" (seed: u32) {
   with_servers(() => audit_drawn_archive(seed))
+}
+
+test "a drawn archive that ends in a long hole, with no slowdown, gives no answer" {
+  with_servers(() => audit_drawn_archive(14848))
 }
 
 // ## One shader's history
