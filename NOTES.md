@@ -13,6 +13,11 @@ None.
    shader's 1,000 builds take at most 50 downloads.
 6. A server's failure is never taken for a build without results, or for "nothing slowed down".
 7. It never exits with 0 when the newest `--lasting` builds that it searched all lack results.
+8. While kept reports are unchanged in the archive, `--memory` changes no finding, range or measurement.
+9. A slowdown is never called known unless an earlier run, with the same `ARCHIVE_URL`, wrote all of
+   its output and reported it. A run that exits with 2 or 3, or has `--peek`, makes nothing known.
+10. Nothing is written outside the `--memory` folder, and no token is written. What's damaged there
+    counts as never kept.
 
 ## Other rules
 - Machines are alike only if every property of their setups is, in any order. Their samples are pooled.
@@ -50,3 +55,15 @@ None.
 - One try at a report may take five minutes, and eight reports are downloaded at once.
 - A report may come compressed with gzip. Up to five redirects are followed, and only within
   `ARCHIVE_URL`. A 404 or a 410 at the end of them means that the build has no results.
+- A report with no samples is never kept, and counts as neither downloaded nor remembered.
+- When a download fails, those still under way are dropped. All that had arrived is kept.
+- `ARCHIVE_URL`s are told apart by their spelling, so a slash at the end starts a new memory.
+- A reported range is remembered as the ids that it had then, wherever they're listed later.
+- Every range that a run reports is remembered, even that of a known slowdown whose group shrank to its
+  heading. So a slowdown stays known while its range shifts from night to night.
+- The last line counts a slowdown for each shader, source and setup, "perhaps" members included.
+  `Known:` lines come before the undecided rises.
+- A folder that can't be written ends the run before any server is asked, even if there would be
+  nothing to keep. If it only fails as slowdowns are made known, the exit with 3 follows the output.
+- A kept file that can't be read counts as never kept. A power cut may lose what was just kept or made
+  known. Nothing is ever dropped from the folder for its age.
