@@ -10,11 +10,16 @@ import system
 import ./archive { Archive }
 import ./build_server { BuildServer }
 import ./json_output
+import ./memory { Memory }
 import ./report { Report }
 import ./search { Outcome }
 import ./shape { BuildCount, Criteria }
 import ./slowdown { Percent, min_builds }
 import ./text_output
+
+type Settle = Int where 0 <= it <= 1_000_000
+
+const default_settle = 20
 
 // Finds the builds at which shaders became lastingly slower. Set BUILDS_URL and ARCHIVE_URL to the
 // addresses of the build server and the benchmark archive.
@@ -25,7 +30,9 @@ data Options {
   min_rise: Percent = 5,     // the smallest slowdown to report
   lasting: BuildCount = 23,  // ignore a slowdown that's over in fewer builds than this
   json: Bool,                // print JSON, with every measurement that was weighed
-}
+  memory: cli.File?,         // remember reports and slowdowns in this folder
+  settle: Settle?,           // keep a report once this many builds follow it (default: 20)
+} where settle is none or memory is not none, "--settle needs --memory"
 
 Options is cli.Cli {
   from as "--from BUILD"
@@ -33,6 +40,8 @@ Options is cli.Cli {
   skip as "--skip BUILD"
   min_rise as "--min-rise PERCENT"
   lasting as "--lasting BUILDS"
+  memory as "--memory DIR"
+  settle as "--settle BUILDS"
 }
 
 // The search's claims are about calls of `ask`. So every download is made inside one, and alone.
@@ -41,11 +50,19 @@ claim before Archive.report(_, _) inside search.ask { Archive.report never calle
 // The ways that a run can fail. Each one holds the message for the user.
 type Failure = bad_usage(LogLine) | no_answer(LogLine)
 
-fn connect() -> (BuildServer, Archive) {
+fn connect() -> (BuildServer, Archive, Url) {
   builds_url = settings.url("BUILDS_URL") else fail error.bad_request("BUILDS_URL isn't set")
   archive_url = settings.url("ARCHIVE_URL") else fail error.bad_request("ARCHIVE_URL isn't set")
-  (build_server.at(builds_url), archive.at(archive_url))
+  (build_server.at(builds_url), archive.at(archive_url), archive_url)
 }
+
+fn open_memory(options: Options, archive_url: Url) -> Memory? {
+  folder = try options.memory
+  memory.open(folder.path(), archive_url) catch e { fail memory_failure(e) }
+}
+
+// The error's path is the folder, or a file in it.
+fn memory_failure(e: io.Error) -> Failure { :no_answer("can't use the --memory folder: {e}") }
 
 fn position_of(id: Str, order: [Text]) -> Size {
   order.find_where(other => other == id)
@@ -62,31 +79,55 @@ fn chosen_builds(order: [Text], options: Options) -> List<Text> {
   copy order[first..last + 1]
 }
 
-fn download(reports: Archive, id: Text, skipped: [Text]) -> Report? {
+// Where reports come from, and which of them to pass over or not to keep.
+data Sources { archive: Archive, memory: Memory?, skipped: List<Text>, unsettled: Set<Text> }
+
+fn download(sources: Sources, id: Text) -> Report? {
   claim if succeeds { Archive.report never failed }
 
   // A build has no results only if the user or the archive says so.
-  claim if succeeds and result is none { skipped.has(id) or Archive.report(_, id) returned none }
-
-  // A report is passed on as the archive sent it.
-  claim if succeeds and result is not none {
-    any Archive.report(_, asked) returned sent { asked == id and identical(sent, result) }
+  claim if succeeds and result is none {
+    sources.skipped.has(id) or Archive.report(_, id) returned none
   }
 
-  if skipped.has(id) { return none }
-  reports.report(id) catch e { fail Failure.no_answer("can't get the report of {id}: {e}") }
+  // A report is passed on as the archive sent it, or as it was recalled.
+  claim if succeeds and result is not none {
+    (any Archive.report(_, asked) returned sent { asked == id and identical(sent, result) })
+      or any Memory.recall(_, asked) returned kept { asked == id and identical(kept, result) }
+  }
+
+  // **Only a settled build's results are kept,** and as the archive sent them.
+  claim before Memory.keep(_, kept) {
+    not sources.unsettled.has(kept.build)
+      and kept.has_results()
+      and any Archive.report(_, _) returned some(sent) { identical(sent, kept) }
+  }
+
+  if sources.skipped.has(id) { return none }
+  if sources.memory is some(night) and night.recall(id) is some(kept) { return kept }
+
+  sent = sources.archive.report(id) catch e {
+    fail Failure.no_answer("can't get the report of {id}: {e}")
+  }
+
+  report = try sent
+  if sources.memory is some(night) and report.has_results() and not sources.unsettled.has(id) {
+    night.keep(report) catch e { fail memory_failure(e) }
+  }
+
+  report
 }
 
-fn search_archive(reports: Archive, builds: [Text], options: Options) -> Outcome {
+fn search_archive(sources: Sources, builds: [Text], options: Options) -> Outcome {
   criteria = Criteria { min_rise: options.min_rise, lasting: options.lasting }
   outcome = search.run(builds.size, criteria, position => {
     // What the search gets for a position is the report of the build that's there.
     claim if succeeds and result is some(report) { report.build == builds[position] }
     claim if succeeds {
-      any download(_, id, _) returned sent { id == builds[position] and identical(sent, result) }
+      any download(_, id) returned sent { id == builds[position] and identical(sent, result) }
     }
 
-    download(reports, builds[position], options.skip)
+    download(sources, builds[position])
   })
 
   // Otherwise a wrong ARCHIVE_URL, where every report is a 404, would pass for good news.
@@ -120,10 +161,18 @@ fn run(options: Options) -> Bool {
     }
   }
 
-  (server, reports) = connect() catch e { fail Failure.bad_usage("{e}") }
+  (server, reports, archive_url) = connect() catch e { fail Failure.bad_usage("{e}") }
+  night = open_memory(options, archive_url)
   order = server.build_order() catch e { fail Failure.no_answer("can't get the build order: {e}") }
   builds = chosen_builds(order, options)
-  outcome = search_archive(reports, builds, options)
+  sources = Sources {
+    archive: reports,
+    memory: night,
+    skipped: options.skip,
+    unsettled: memory.unsettled_builds(order, options.settle else default_settle),
+  }
+
+  outcome = search_archive(sources, builds, options)
 
   output = if options.json {
     json_output.render(outcome, builds)
@@ -135,7 +184,7 @@ fn run(options: Options) -> Bool {
   not outcome.slowed.is_empty()
 }
 
-fn main() -> u8 {
+pub fn main() -> u8 {
   options = cli.read<Options>("shader-slowed") catch e { return cli.report(e) }
   has_slowdown = run(options) catch failure {
     return match failure {

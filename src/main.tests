@@ -181,6 +181,11 @@ test "without any servers, the mistake is named" {
       ("--skip b177 --lasting 24", "BUILDS_URL"),
       ("--lasting 2", "--lasting"),
       ("--to", "--to"),
+      ("--memory", "--memory"),
+      ("--memory ''", "--memory"),
+      ("--settle 20", "--settle"),
+      ("--memory night --settle 1000001", "--settle"),
+      ("--memory night --settle -1", "--settle"),
     )
     result = run_command(arguments)
     expect result.exit_code == 2 and result.stdout == "" and result.stderr.contains(named)

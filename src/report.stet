@@ -19,6 +19,10 @@ pub type Setup = Frozen<List<(Text, Text)>>
 // One source of one shader on one setup. Timings are comparable only if they have the same subject.
 pub data Subject { setup: Setup, shader: Text, source: Text }
 
+pub fn Report.has_results(self) -> Bool {
+  @runs.any(run => run.shaders.any(timing => not timing.nanoseconds.is_empty()))
+}
+
 fn Run.sorted_setup(self) -> Setup {
   // No property is dropped or changed, so two different setups never look alike.
   claim every name, value in @setup { result.has((name, value)) }

@@ -1,0 +1,38 @@
+// What --memory keeps from one run to the next, for one archive.
+import bytes { Bytes }
+import tasks
+import ./report { Report }
+import ./sealed_files { SealedFiles }
+
+pub type Memory { files: SealedFiles }
+
+data KeptReport { report: Report }
+KeptReport is Bytes { is_saved = true }
+
+pub fn open(folder: Path, archive_url: Url) -> Memory {
+  Memory { files: sealed_files.open(folder, archive_url) }
+}
+
+// Returns the builds that machines may still be uploading results for.
+pub fn unsettled_builds(order: [Text], settle: Size) -> Set<Text> {
+  // **A build has settled only once `settle` others are listed after it.**
+  claim every id: Text {
+    result.has(id) == any i in 0..order.size { order[i] == id and order.size - 1 - i < settle }
+  }
+
+  Set.of(order.last_items(settle))
+}
+
+pub fn Memory.keep(self, report: Report) {
+  saved = bytes.encode(KeptReport { report })
+
+  // A download that fails cancels the others, but this one has already arrived.
+  tasks.uncanceled(forever, () => @files.save(:report, report.build, saved))
+}
+
+pub fn Memory.recall(self, build: Str) -> Report? {
+  claim if result is some(found) { found.build == build }
+
+  KeptReport { report } = try bytes.try_decode<KeptReport>(try @files.load(:report, build))
+  if report.build == build { report } else { none }
+}

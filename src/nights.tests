@@ -1,0 +1,176 @@
+// These tests run the real main several times with one --memory folder, while the archive changes.
+import json
+import server/scenarios {
+  CommandResult, FakeResponse, PeerRequest, Peers, count_writes_containing, main_host, peer_address,
+  run_command, write_file,
+}
+import ./main
+import ./report { Report, Run, Timing }
+
+with scenarios
+
+// ## The fake servers
+//
+// At first there are 200 builds, b0 to b199, and the shader w slows down at b100.
+
+// `steps` has each time that the shader takes, and the build that it starts at.
+data Shader { name: Text, steps: List<(Int, Int)>, source: Text = "s1", gpu: Text = "A" }
+
+const w = Shader { name: "w", steps: [(0, 1000), (100, 1300)] }
+
+fn ids(first: Int, last: Int) -> List<Text> {
+  List.filled_by(last + 1 - first, i => "b{first + i}")
+}
+
+shared type Farm {
+  listed: List<Text> = ids(0, 199),
+  shaders: List<Shader> = [w],
+  unusual: Map<Text, FakeResponse> = Map(),  // sent in place of these builds' reports
+  asked: List<Text> = [],
+}
+
+fn Farm.list(edit self, take listed: List<Text>) { @listed = listed }
+
+fn Farm.time(edit self, take shaders: List<Shader>) { @shaders = shaders }
+
+fn Farm.answer(edit self, builds: [Text], response: FakeResponse) {
+  for id in builds { @unusual[id] = response }
+}
+
+fn Farm.mend(edit self) { @unusual.clear() }
+
+// Returns the builds that the archive has been asked for since the last call.
+fn Farm.take_asked(edit self) -> List<Text> { replace(edit @asked, []).sorted() }
+
+Farm is Peers {
+  fn respond(edit self, request: PeerRequest) -> FakeResponse {
+    if request.route is [.., "reports", id] {
+      @asked.push(id)
+      return copy @unusual.get(id) else FakeResponse { body: report_body(id, @shaders) }
+    }
+
+    builds = @listed.map(id => json.object().put("id", id).finish())
+    FakeResponse { body: json.object().raw_list("builds", builds).finish() }
+  }
+}
+
+// A build's number is what follows the last b in its id.
+fn report_body(id: Str, shaders: [Shader]) -> Text {
+  build = id.cut_last('b').1?.to_int() else panic("an id ends with a number")
+  runs = shaders.map(shader => {
+    (_, time) = shader.steps.last_where(((from, _)) => from <= build) else panic("it starts at 0")
+    timing = Timing { name: shader.name, source: shader.source, nanoseconds: [time] }
+    Run { setup: Map.of_pairs([("gpu", shader.gpu)]), shaders: [timing] }
+  })
+
+  json.encode(Report { build: id, runs })
+}
+
+with Peers = Farm {}
+
+fn with_farm(scene: fn()) {
+  variables: [Str] = [
+    "BUILDS_URL={peer_address("builds")}",
+    "ARCHIVE_URL={peer_address("archive")}",
+  ]
+  scenarios.run(main.main, autostart: false, settings: variables, scene)
+}
+
+fn night(arguments: Str = "") -> CommandResult { run_command("{arguments} --memory night") }
+
+// Returns the builds whose reports this run asks for.
+fn downloads(arguments: Str = "") -> List<Text> {
+  _ = Peers.take_asked()
+  expect night(arguments).exit_code <= 1
+  Peers.take_asked()
+}
+
+fn saved_paths() -> List<Text> { main_host().edit_disk(disk => disk.files.keys()) }
+
+const not_found = FakeResponse { status: 404 }
+const unsettled: List<Text> = ["b184", "b198", "b199"]
+
+// ## Kept reports
+
+test "without --memory, nothing is written" {
+  with_farm(() => {
+    expect run_command("").exit_code == 1 and saved_paths().is_empty()
+  })
+}
+
+test "a report is kept once --settle builds follow it, whatever --to says" {
+  with_farm(() => {
+    (arguments, asked_again): (Str, List<Text>) = each(
+      ("", unsettled),
+      ("--settle 15", ["b198", "b199"]),
+      ("--settle 16", unsettled),
+      ("--settle 0", []),
+      ("--to b150", []),
+      ("--to b179", []),
+      ("--to b180", ["b180"]),
+    )
+    _ = night(arguments)
+    expect downloads(arguments) == asked_again
+  })
+}
+
+test "a kept report is used whatever --settle says later" {
+  with_farm(() => {
+    expect downloads("--settle 1000000").size == 26 and downloads("--settle 0").size == 26
+    expect downloads("--settle 1000000").is_empty()
+  })
+}
+
+test "that a build has no results is never kept" {
+  with_farm(() => {
+    no_samples = FakeResponse {
+      body: `{"build":"b0","runs":[{"setup":{"gpu":"A"},"shaders":[`
+        + `{"name":"w","source":"s1","nanoseconds":[]}]}]}`,
+    }
+
+    Peers.answer(["b0"], each(not_found, FakeResponse { status: 410 }, no_samples))
+    _ = night("--settle 0")
+    expect downloads("--settle 0") == ["b0"]
+  })
+}
+
+test "builds are recognized by id, wherever they're listed" {
+  with_farm(() => {
+    _ = night("--settle 0 --from b23")
+    Peers.list(ids(23, 199))
+    expect downloads().is_empty()
+  })
+}
+
+test "what arrived before a download failed is kept, even from the same batch" {
+  with_farm(() => {
+    Peers.answer(["b23"], FakeResponse { status: 403, delay_ms: 100 })
+    expect night().exit_code == 3 and Peers.take_asked().has("b46")
+    Peers.mend()
+    expect not downloads().has("b46")
+  })
+}
+
+test "whatever a build's id, only the folder is written, and with no token" {
+  with_farm(() => {
+    prefix: Text = each("x/y/", "/tmp/", "a\\b:*?", "é".repeat(300))
+    Peers.list(ids(0, 199).map(id => prefix + id))
+    secrets = "BUILDS_TOKEN=hush-1 ARCHIVE_TOKEN=hush-2 ARCHIVE_URL={peer_address("archive")}/hush"
+    expect downloads(secrets).size == 26 and downloads(secrets).size == 3
+    expect saved_paths().all(path => path.starts_with("night/") and not path.contains("hush"))
+    expect count_writes_containing("hush") == 0
+  })
+}
+
+test "a folder that can't be made or written is named, and gives no answer" {
+  with_farm(() => {
+    match each(0..3) {
+      0 => write_file("night", "")
+      1 => main_host().edit_disk(disk => disk.free_bytes = 0)
+      else => main_host().edit_disk(disk => disk.free_bytes = 500)
+    }
+
+    result = night()
+    expect result.exit_code == 3 and result.stdout == "" and result.stderr.contains("night")
+  })
+}
