@@ -10,6 +10,7 @@ import system
 import ./archive { Archive }
 import ./build_server { BuildServer }
 import ./json_output
+import ./known { Known }
 import ./memory { Memory }
 import ./report { Report }
 import ./search { Outcome }
@@ -32,7 +33,10 @@ data Options {
   json: Bool,                // print JSON, with every measurement that was weighed
   memory: cli.File?,         // remember reports and slowdowns in this folder
   settle: Settle?,           // keep a report once this many builds follow it (default: 20)
-} where settle is none or memory is not none, "--settle needs --memory"
+  peek: Bool,                // make no slowdown known
+}
+  where settle is none or memory is not none, "--settle needs --memory",
+    not peek or memory is not none, "--peek needs --memory"
 
 Options is cli.Cli {
   from as "--from BUILD"
@@ -137,18 +141,25 @@ fn search_archive(sources: Sources, builds: [Text], options: Options) -> Outcome
     )
   }
 
-  // And so would a farm that has stopped.
-  newest = outcome.newest_with_results else panic("there's a series")
-  lacking = builds.size - 1 - newest
-  if lacking >= options.lasting and outcome.slowed.is_empty() {
-    count = system.unquoted_line(lacking.with_noun("build", "builds"))
-    fail Failure.no_answer("no results after {builds[newest]} ({count})")
-  }
-
   outcome
 }
 
-// Returns whether it found a slowdown.
+// A farm that has stopped mustn't pass for good news.
+fn check_results_are_recent(outcome: Outcome, builds: [Text], lasting: BuildCount) {
+  newest = outcome.newest_with_results else panic("there's a series")
+  lacking = builds.size - 1 - newest
+  if lacking >= lasting {
+    count = system.unquoted_line(lacking.with_noun("build", "builds"))
+    fail Failure.no_answer("no results after {builds[newest]} ({count})")
+  }
+}
+
+fn known_slowdowns(night: Memory?) -> Known {
+  some(found) = night else return Known.of([])
+  found.known() catch e { fail memory_failure(e) }
+}
+
+// Returns whether it found a new slowdown.
 fn run(options: Options) -> Bool {
   // **A server's failure never passes for an answer.**
   claim before io.write_stdout(_) { BuildServer.build_order returned _ and search.run returned _ }
@@ -160,6 +171,18 @@ fn run(options: Options) -> Bool {
       search.has_results_from(builds.size - options.lasting)
     }
   }
+
+  // **A run makes known only what it found, once that's all been written,** and never with --peek.
+  claim before Memory.make_known(_, blames) {
+    not options.peek
+      and io.write_stdout returned _
+      and any Known.additions(_, slowed, _) returned added {
+        added == blames and any search.run(_, _, _) returned outcome { outcome.slowed == slowed }
+      }
+  }
+
+  // **A run that has made something known doesn't then fail.**
+  claim if fails { Memory.make_known never returned _ }
 
   (server, reports, archive_url) = connect() catch e { fail Failure.bad_usage("{e}") }
   night = open_memory(options, archive_url)
@@ -173,6 +196,9 @@ fn run(options: Options) -> Bool {
   }
 
   outcome = search_archive(sources, builds, options)
+  known_before = known_slowdowns(sources.memory)
+  has_new = outcome.slowed.any(slowed => not known_before.has(slowed, builds))
+  if not has_new { check_results_are_recent(outcome, builds, options.lasting) }
 
   output = if options.json {
     json_output.render(outcome, builds)
@@ -181,17 +207,23 @@ fn run(options: Options) -> Bool {
   }
 
   io.write_stdout(output) catch e { fail Failure.no_answer("the output is incomplete: {e}") }
-  not outcome.slowed.is_empty()
+  if sources.memory is some(kept) and not options.peek {
+    kept.make_known(known_before.additions(outcome.slowed, builds)) catch e {
+      fail memory_failure(e)
+    }
+  }
+
+  has_new
 }
 
 pub fn main() -> u8 {
   options = cli.read<Options>("shader-slowed") catch e { return cli.report(e) }
-  has_slowdown = run(options) catch failure {
+  has_new_slowdown = run(options) catch failure {
     return match failure {
       :bad_usage(message) => io.report(2, "shader-slowed: {message}")
       :no_answer(message) => io.report(3, "shader-slowed: {message}")
     }
   }
 
-  if has_slowdown { 1 } else { 0 }
+  if has_new_slowdown { 1 } else { 0 }
 }

@@ -181,8 +181,10 @@ test "without any servers, the mistake is named" {
       ("--skip b177 --lasting 24", "BUILDS_URL"),
       ("--lasting 2", "--lasting"),
       ("--to", "--to"),
+      ("--memory night --settle 0 --peek", "BUILDS_URL"),
       ("--memory", "--memory"),
       ("--memory ''", "--memory"),
+      ("--peek", "--peek"),
       ("--settle 20", "--settle"),
       ("--memory night --settle 1000001", "--settle"),
       ("--memory night --settle -1", "--settle"),

@@ -1,6 +1,7 @@
 // What --memory keeps from one run to the next, for one archive.
 import bytes { Bytes }
 import tasks
+import ./known { Blame, Known }
 import ./report { Report }
 import ./sealed_files { SealedFiles }
 
@@ -8,6 +9,11 @@ pub type Memory { files: SealedFiles }
 
 data KeptReport { report: Report }
 KeptReport is Bytes { is_saved = true }
+
+// What one run made known. Each run saves a file of its own, so that all of it is saved or none,
+// and two runs at once can't undo each other's.
+data Reported { blames: List<Blame> }
+Reported is Bytes { is_saved = true }
 
 pub fn open(folder: Path, archive_url: Url) -> Memory {
   Memory { files: sealed_files.open(folder, archive_url) }
@@ -35,4 +41,15 @@ pub fn Memory.recall(self, build: Str) -> Report? {
 
   KeptReport { report } = try bytes.try_decode<KeptReport>(try @files.load(:report, build))
   if report.build == build { report } else { none }
+}
+
+pub fn Memory.known(self) -> Known {
+  runs = @files.load_all(:slowdowns).filter_map(saved => bytes.try_decode<Reported>(saved))
+  Known.of(runs.flat_map(reported => reported.blames))
+}
+
+pub fn Memory.make_known(self, blames: [Blame]) {
+  if blames.is_empty() { return }
+  saved = bytes.encode(Reported { blames: copy blames })
+  @files.save(:slowdowns, saved, saved)
 }

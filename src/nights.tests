@@ -2,7 +2,7 @@
 import json
 import server/scenarios {
   CommandResult, FakeResponse, PeerRequest, Peers, count_writes_containing, main_host, peer_address,
-  run_command, write_file,
+  run_command, start_command, write_file,
 }
 import ./main
 import ./report { Report, Run, Timing }
@@ -172,5 +172,88 @@ test "a folder that can't be made or written is named, and gives no answer" {
 
     result = night()
     expect result.exit_code == 3 and result.stdout == "" and result.stderr.contains("night")
+  })
+}
+
+// ## Known slowdowns
+
+fn exit_codes(runs: [Str]) -> List<Int> { runs.map(arguments => night(arguments).exit_code) }
+
+test "only a new slowdown exits with 1, and one stays known through a run that doesn't find it" {
+  with_farm(() => {
+    expect exit_codes(["", "", "--from b150", "--min-rise 50", ""]) == [1, 0, 0, 0, 0]
+  })
+}
+
+test "--peek runs as usual and keeps reports, but makes nothing known" {
+  with_farm(() => {
+    Peers.answer(["b100"], FakeResponse { status: 403 })
+    expect night().exit_code == 3
+    Peers.mend()
+    _ = Peers.take_asked()
+    expect night("--peek").exit_code == 1
+    expect not Peers.take_asked().any(id => id is "b0" | "b23")
+    expect night().exit_code == 1 and Peers.take_asked() == unsettled
+    expect exit_codes(["", "--peek"]) == [0, 0]
+  })
+}
+
+test "a known slowdown doesn't hide that the results have stopped, but a new one is reported" {
+  with_farm(() => {
+    _ = night()
+    Peers.list(ids(0, 222))
+    Peers.answer(ids(200, 222), not_found)
+    expect night(each("", "--json", "--peek")) == CommandResult {
+      exit_code: 3,
+      stderr: "shader-slowed: no results after b199 (23 builds)\n",
+    }
+
+    expect night("--to b221").exit_code == 0
+
+    // For another archive it's new, just once.
+    expect night(another_archive()).exit_code == 1
+    expect night(another_archive()).exit_code == 3
+  })
+}
+
+fn another_archive() -> Text { "ARCHIVE_URL={peer_address("archive")}/other" }
+
+test "a run whose output is lost makes nothing known" {
+  with_farm(() => {
+    process = start_command("--memory night")
+    process.close_output()
+    expect process.wait_for_exit(1m) == 3
+    expect exit_codes(["", ""]) == [1, 0]
+  })
+}
+
+test "a run that can't make its slowdowns known exits with 3" {
+  with_farm(() => {
+    _ = night("--peek")
+    main_host().edit_disk(disk => disk.free_bytes = 40)
+    result = night()
+    expect result.exit_code == 3 and result.stderr.contains("night/slowdowns")
+
+    main_host().edit_disk(disk => disk.free_bytes = 1_000_000)
+    expect exit_codes(["", ""]) == [1, 0]
+  })
+}
+
+test "an undecided rise doesn't become known" {
+  with_farm(() => {
+    expect night("--to b101").stdout.contains("Undecided")
+    expect night().exit_code == 1
+  })
+}
+
+test "a slowdown stays known as its range shifts, and quiet nights save nothing" {
+  with_farm(() => {
+    expect exit_codes(["", "--skip b100"]) == [1, 0]
+    paths = saved_paths()
+    expect exit_codes(["", "--skip b100"]) == [0, 0] and saved_paths() == paths
+
+    // Now it's b101 alone, which only the second run had among its suspects.
+    Peers.list(ids(0, 99) + ids(101, 199))
+    expect night().exit_code == 0
   })
 }
