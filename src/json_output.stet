@@ -2,6 +2,7 @@
 import json { Json }
 import ./groups
 import ./history { Measurement, median_time }
+import ./recap { Recap }
 import ./report { Nanoseconds, Subject }
 import ./search { Outcome, Slowed }
 import ./slowdown { Range }
@@ -19,6 +20,7 @@ data Change {
   before: Side,
   after: Side,
   latest: Point? = none,
+  known: Bool? = none,
 }
 
 data Side { median_nanoseconds: Nanoseconds, measurements: List<Point> }
@@ -31,14 +33,21 @@ data Summary {
   newest_with_results: Text,
   series: Int,
   series_too_short: Int,
+  new: Int?,
+  known: Int?,
+  downloaded: Int?,
+  remembered: Int?,
 }
 
-pub fn render(outcome: Outcome, builds: [Text]) -> Text {
+// Without a recap, the fields about memory are left out.
+pub fn render(outcome: Outcome, builds: [Text], recap: Recap?) -> Text {
   output = Output {
     groups: groups.group(outcome.slowed).map(group => Group {
       suspects: suspects_of(group.suspects, builds),
-      slowed: group.members.map(slowed => established_change(slowed, builds)),
-      perhaps_slowed: group.possible_members.map(slowed => established_change(slowed, builds)),
+      slowed: group.members.map(slowed => established_change(slowed, builds, recap)),
+      perhaps_slowed: group.possible_members.map(
+        slowed => established_change(slowed, builds, recap)
+      ),
     }),
     undecided: outcome.doubtful.map(doubtful => {
       change_of(doubtful.subject, doubtful.rise.before, doubtful.rise.after, builds)
@@ -50,17 +59,22 @@ pub fn render(outcome: Outcome, builds: [Text]) -> Text {
       newest_with_results: builds[outcome.newest_with_results else panic("an answer has results")],
       series: outcome.series_count,
       series_too_short: outcome.short_series_count,
+      new: recap?.new_count,
+      known: recap?.known_count,
+      downloaded: recap?.downloaded_count,
+      remembered: recap?.remembered_count,
     },
   }
 
   json.encode(output) + "\n"
 }
 
-fn established_change(slowed: Slowed, builds: [Text]) -> Change {
+fn established_change(slowed: Slowed, builds: [Text], recap: Recap?) -> Change {
   Change {
     ..change_of(slowed.subject, slowed.slowdown.before, slowed.slowdown.after, builds),
     suspects: suspects_of(slowed.slowdown.suspects(), builds),
     latest: point_of(slowed.latest, builds),
+    known: recap?.known.has(slowed, builds),
   }
 }
 

@@ -12,6 +12,7 @@ import ./build_server { BuildServer }
 import ./json_output
 import ./known { Known }
 import ./memory { Memory }
+import ./recap { Recap }
 import ./report { Report }
 import ./search { Outcome }
 import ./shape { BuildCount, Criteria }
@@ -86,6 +87,15 @@ fn chosen_builds(order: [Text], options: Options) -> List<Text> {
 // Where reports come from, and which of them to pass over or not to keep.
 data Sources { archive: Archive, memory: Memory?, skipped: List<Text>, unsettled: Set<Text> }
 
+// Counts the reports that came from memory, across the search's tasks.
+shared port Recalled = Counter { add_one, total }
+
+type Counter { count: Int = 0 }
+
+fn Counter.add_one(edit self) { @count += 1 }
+
+fn Counter.total(self) -> Int { @count }
+
 fn download(sources: Sources, id: Text) -> Report? {
   claim if succeeds { Archive.report never failed }
 
@@ -108,7 +118,10 @@ fn download(sources: Sources, id: Text) -> Report? {
   }
 
   if sources.skipped.has(id) { return none }
-  if sources.memory is some(night) and night.recall(id) is some(kept) { return kept }
+  if sources.memory is some(night) and night.recall(id) is some(kept) {
+    Recalled.add_one()
+    return kept
+  }
 
   sent = sources.archive.report(id) catch e {
     fail Failure.no_answer("can't get the report of {id}: {e}")
@@ -195,15 +208,19 @@ fn run(options: Options) -> Bool {
     unsettled: memory.unsettled_builds(order, options.settle else default_settle),
   }
 
-  outcome = search_archive(sources, builds, options)
+  (outcome, recalled_count) = with Recalled = Counter {} {
+    (search_archive(sources, builds, options), Recalled.total())
+  }
+
   known_before = known_slowdowns(sources.memory)
   has_new = outcome.slowed.any(slowed => not known_before.has(slowed, builds))
   if not has_new { check_results_are_recent(outcome, builds, options.lasting) }
 
+  recap = sources.memory.map(_ => Recap.of(outcome, builds, known_before, recalled_count))
   output = if options.json {
-    json_output.render(outcome, builds)
+    json_output.render(outcome, builds, recap)
   } else {
-    text_output.render(outcome, builds)
+    text_output.render(outcome, builds, recap)
   }
 
   io.write_stdout(output) catch e { fail Failure.no_answer("the output is incomplete: {e}") }

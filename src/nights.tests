@@ -257,3 +257,131 @@ test "a slowdown stays known as its range shifts, and quiet nights save nothing"
     expect night().exit_code == 0
   })
 }
+
+// ## The output
+
+const first_recap = "Slowdowns: 1 new, 0 known. Reports: 26 downloaded, 0 remembered.\n"
+
+const second_night = CommandResult {
+  stdout: """
+    Known: 1 shader slowed at build b100.
+
+    Searched 200 builds, b0 to b199.
+    Used 26 reports, and came across 0 builds without results.
+    Followed 1 series, 0 of them too short to judge.
+    Slowdowns: 0 new, 1 known. Reports: 3 downloaded, 23 remembered.
+
+    """,
+}
+
+fn first_night() -> CommandResult {
+  CommandResult { exit_code: 1, stdout: run_command("").stdout + first_recap }
+}
+
+test "the first night only adds a line, and the second has just the known heading" {
+  with_farm(() => {
+    expect night() == first_night()
+    _ = Peers.take_asked()
+    expect night() == second_night and Peers.take_asked() == unsettled
+  })
+}
+
+test "a new slowdown is shown in full, ahead of a known one" {
+  with_farm(() => {
+    _ = night()
+    Peers.list(ids(0, 239))
+    Peers.time([Shader { ..w, steps: w.steps + [(210, 1700)] }])
+    result = night()
+    expect result.exit_code == 1 and result.stdout == """
+      1 shader slowed at build b210:
+        w (source s1) on gpu=A: 1300 ns -> 1700 ns (+30.8%)
+          before: b207 1300 ns, b208 1300 ns, b209 1300 ns
+          after:  b210 1700 ns, b211 1700 ns, b212 1700 ns
+          latest: b239 1700 ns
+
+      Known: 1 shader slowed at build b100.
+
+      Searched 240 builds, b0 to b239.
+      Used 40 reports, and came across 0 builds without results.
+      Followed 1 series, 0 of them too short to judge.
+      Slowdowns: 1 new, 1 known. Reports: 17 downloaded, 23 remembered.
+
+      """
+
+    expect night("--from b150").exit_code == 0
+    last = night()
+    expect last.exit_code == 0
+      and last.stdout.starts_with(
+        "Known: 1 shader slowed at build b100.\nKnown: 1 shader slowed at build b210.\n\nSearched"
+      )
+  })
+}
+
+test "late reports narrow a known range, and --skip hides a kept one" {
+  with_farm(() => {
+    Peers.answer(["b99", "b100"], not_found)
+    expect night().stdout.starts_with("1 shader slowed at one of the 3 builds from b99 to b101:\n")
+    Peers.mend()
+    for (arguments, range) in [
+      ("", "build b100"),
+      ("--skip b100", "one of the 2 builds from b100 to b101"),
+    ] {
+      result = night(arguments)
+      expect result.exit_code == 0
+      expect result.stdout.starts_with("Known: 1 shader slowed at {range}.\n")
+    }
+  })
+}
+
+const x = Shader { name: "x", steps: [(0, 1000), (100, 1100)] }
+
+test "a known slowdown is marked in a group that has a new one" {
+  with_farm(() => {
+    Peers.time([w, x])
+    expect night("--min-rise 20").stdout.starts_with("1 shader slowed at build b100:\n  w ")
+
+    output = json.parse(night("--json --peek").stdout)
+    members = output.at("groups").item(0).at("slowed")
+    expect members.item(0).at("shader").text() == "w" and members.item(0).at("known").bool()
+    expect members.item(1).at("shader").text() == "x" and not members.item(1).at("known").bool()
+    expect output.at("summary")
+      .json()
+      .ends_with(`"new":1,"known":1,"downloaded":3,"remembered":23}`)
+
+    result = night()
+    lines = result.stdout.lines()
+    expect result.exit_code == 1 and lines[0] == "2 shaders slowed at build b100:"
+    expect lines[1].ends_with("(+30.0%) [known]") and lines[5].ends_with("(+10.0%)")
+  })
+}
+
+test "a new \"perhaps\" member keeps its group in full, and then is known too" {
+  with_farm(() => {
+    Peers.time([w, x])
+    Peers.answer(["b99"], FakeResponse { body: report_body("b99", [w]) })
+    _ = night("--min-rise 20")
+    result = night()
+    lines = result.stdout.lines()
+    expect result.exit_code == 1 and lines[0] == "1 shader slowed at build b100:"
+    expect lines[1].ends_with("[known]") and lines[5].starts_with(" Perhaps")
+    expect lines[6].ends_with("(+10.0%)")
+
+    quiet = night()
+    expect quiet.exit_code == 0 and quiet.stdout.contains("Slowdowns: 0 new, 2 known.")
+    expect quiet.stdout.starts_with("Known: 1 shader slowed at build b100.\n\nSearched")
+  })
+}
+
+test "known headings come before undecided rises, which are neither new nor known" {
+  with_farm(() => {
+    Peers.time([w, Shader { name: "x", steps: [(0, 1000), (198, 2000)] }])
+    _ = night()
+    expect night().stdout.starts_with("Known: 1 shader slowed at build b100.\n\nUndecided")
+    rise = json.parse(night("--json").stdout).at("undecided").item(0).json().utf8_lossy()
+    expect not rise.contains("known")
+
+    clear = night("--to b99").stdout
+    expect clear.starts_with("No lasting slowdown was found.\n")
+    expect clear.contains("Slowdowns: 0 new, 0 known.")
+  })
+}

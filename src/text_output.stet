@@ -2,30 +2,52 @@
 import printf
 import ./groups { Group }
 import ./history { Measurement, median_time }
+import ./recap { Recap }
 import ./report { Nanoseconds, Subject }
 import ./search { Doubtful, Outcome, Slowed }
 import ./slowdown { Range, min_builds, percent_change }
 
-pub fn render(outcome: Outcome, builds: [Text]) -> Text {
-  var lines = List<Text>()
-  for group in groups.group(outcome.slowed) { lines.append(group_lines(group, builds)) }
+pub fn render(outcome: Outcome, builds: [Text], recap: Recap? = none) -> Text {
+  var lines = List<Text>(), known_lines = List<Text>()
+  for group in groups.group(outcome.slowed) {
+    if has_anything_new(group, builds, recap) {
+      lines.append(group_lines(group, builds, recap))
+    } else {
+      known_lines.push("Known: {heading(group, builds)}.")
+    }
+  }
+
+  if not known_lines.is_empty() { lines.append(known_lines + [""]) }
   if outcome.slowed.is_empty() { lines.extend(["No lasting slowdown was found.", ""]) }
 
   lines.append(undecided_lines(outcome.doubtful, builds))
   lines.append(summary_lines(outcome, builds))
+  if recap is some(counts) { lines.push(recap_line(counts)) }
 
   // Names and ids come from the servers, and mustn't be able to forge a line or drive the terminal.
   lines.map(line => printf.replace_control_chars(line) + "\n").join("")
 }
 
-fn group_lines(group: Group, builds: [Text]) -> List<Text> {
+fn is_known(slowed: Slowed, builds: [Text], recap: Recap?) -> Bool {
+  recap is some(found) and found.known.has(slowed, builds)
+}
+
+fn has_anything_new(group: Group, builds: [Text], recap: Recap?) -> Bool {
+  group.members.any(slowed => not is_known(slowed, builds, recap))
+    or group.possible_members.any(slowed => not is_known(slowed, builds, recap))
+}
+
+fn heading(group: Group, builds: [Text]) -> Text {
   shader_count = Set.of(group.members.map(slowed => slowed.subject.shader)).size
-  shaders = shader_count.with_noun("shader", "shaders")
-  var lines: List<Text> = ["{shaders} slowed at {range_text(group.suspects, builds)}:"]
-  for slowed in group.members { lines.append(evidence_lines(slowed, builds)) }
+  "{shader_count.with_noun("shader", "shaders")} slowed at {range_text(group.suspects, builds)}"
+}
+
+fn group_lines(group: Group, builds: [Text], recap: Recap?) -> List<Text> {
+  var lines: List<Text> = ["{heading(group, builds)}:"]
+  for slowed in group.members { lines.append(evidence_lines(slowed, builds, recap)) }
   for slowed in group.possible_members {
     lines.push(" Perhaps with them, at {range_text(slowed.slowdown.suspects(), builds)}:")
-    lines.append(evidence_lines(slowed, builds))
+    lines.append(evidence_lines(slowed, builds, recap))
   }
 
   lines + [""]
@@ -62,9 +84,10 @@ fn range_text(range: Range, builds: [Text]) -> Text {
   "one of the {range.size()} builds from {builds[range.first]} to {builds[range.last]}"
 }
 
-fn evidence_lines(slowed: Slowed, builds: [Text]) -> List<Text> {
+fn evidence_lines(slowed: Slowed, builds: [Text], recap: Recap?) -> List<Text> {
   (before, after) = (slowed.slowdown.before, slowed.slowdown.after)
-  var lines: List<Text> = ["  {change_text(slowed.subject, before, after)}"]
+  mark = if is_known(slowed, builds, recap) { " [known]" } else { "" }
+  var lines: List<Text> = ["  {change_text(slowed.subject, before, after)}{mark}"]
   lines.extend(sides_lines(before, after, builds))
   lines + ["    latest: {measurements_text([slowed.latest], builds)}"]
 }
@@ -111,4 +134,10 @@ fn summary_lines(outcome: Outcome, builds: [Text]) -> List<Text> {
     "Used {reports}, and came across {missing} without results.",
     "Followed {outcome.series_count.with_commas()} series, {outcome.short_series_count.with_commas()} of them too short to judge.",
   ]
+}
+
+fn recap_line(recap: Recap) -> Text {
+  "Slowdowns: {recap.new_count.with_commas()} new, {recap.known_count.with_commas()} known. "
+    + "Reports: {recap.downloaded_count.with_commas()} downloaded, "
+    + "{recap.remembered_count.with_commas()} remembered."
 }
