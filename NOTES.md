@@ -65,5 +65,4 @@ None.
   `Known:` lines come before the undecided rises.
 - A folder that can't be written ends the run before any server is asked, even if there would be
   nothing to keep. If it only fails as slowdowns are made known, the exit with 3 follows the output.
-- A kept file that can't be read counts as never kept. A power cut may lose what was just kept or made
-  known. Nothing is ever dropped from the folder for its age.
+- A kept file that can't be read counts as never kept. Nothing is dropped from the folder for its age.

@@ -50,6 +50,5 @@ pub fn Memory.known(self) -> Known {
 
 pub fn Memory.make_known(self, blames: [Blame]) {
   if blames.is_empty() { return }
-  saved = bytes.encode(Reported { blames: copy blames })
-  @files.save(:slowdowns, saved, saved)
+  @files.save(:slowdowns, Random.bytes(16), bytes.encode(Reported { blames: copy blames }))
 }

@@ -4,6 +4,7 @@ import server/scenarios {
   CommandResult, FakeResponse, PeerRequest, Peers, count_writes_containing, main_host, peer_address,
   run_command, start_command, write_file,
 }
+import tasks
 import ./main
 import ./report { Report, Run, Timing }
 
@@ -383,5 +384,74 @@ test "known headings come before undecided rises, which are neither new nor know
     clear = night("--to b99").stdout
     expect clear.starts_with("No lasting slowdown was found.\n")
     expect clear.contains("Slowdowns: 0 new, 0 known.")
+  })
+}
+
+// ## Damage, crashes and two runs at once
+
+test "whatever is cut short, altered or removed counts as never kept" {
+  with_farm(() => {
+    _ = night()
+    damage = each(0..4)
+    paths = saved_paths()
+    main_host().edit_disk(disk => {
+      whole = paths.map(path => copy disk.files[path])
+      for i, path in paths {
+        match damage {
+          0 => disk.files[path].truncate(whole[i].size / 2)
+          1 => disk.files[path][whole[i].size / 4] ^= 1
+          2 => disk.files[path] = whole[(i + 1) % paths.size]
+          else => _ = disk.files.swap_remove(path)
+        }
+      }
+    })
+
+    expect night() == first_night()
+    expect night() == second_night
+  })
+}
+
+test "each ARCHIVE_URL has its own memory" {
+  with_farm(() => {
+    _ = night()
+    expect night(another_archive()) == first_night()
+    expect night(another_archive()) == second_night and night() == second_night
+  })
+}
+
+// A short stretch of builds, so that each fault can be tried.
+const few = "--from b97 --to b102"
+
+fn findings(result: CommandResult) -> Str { result.stdout.cut_text("Slowdowns: ").0 }
+
+test "whatever fails, the folder stays usable, and only what was printed becomes known" {
+  with_farm(() => {
+    whole = run_command(few).stdout
+    troubled = simulate(() => night(few))
+    expect troubled.exit_code != 0
+    if troubled.exit_code == 1 { expect findings(troubled) == whole }
+
+    next = night(few)
+    if next.exit_code == 0 {
+      expect findings(troubled) == whole and troubled.exit_code != 3
+    } else {
+      expect next.exit_code == 1 and findings(next) == whole
+    }
+
+    expect night(few).stdout.ends_with("0 new, 1 known. Reports: 0 downloaded, 6 remembered.\n")
+  })
+}
+
+test "runs that share the folder at once lose nothing of each other's" {
+  with_farm(() => {
+    Peers.time([Shader { ..w, steps: w.steps + [(103, 1700)] }])
+    ranges: [Str] = [few, few, "--from b100 --to b105"]
+    results = simulate(only: [], () => tasks.map(ranges, range => night(range)))
+    expect results.all(result => result.exit_code <= 1 and result.stderr == "")
+    expect min(results[0].exit_code + results[1].exit_code, results[2].exit_code) == 1
+
+    for range in ranges {
+      expect night(range).stdout.ends_with("0 new, 1 known. Reports: 0 downloaded, 6 remembered.\n")
+    }
   })
 }

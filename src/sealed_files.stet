@@ -1,8 +1,7 @@
 // A folder of files that are read back exactly as they were saved, or not at all.
 //
 // Each file ends with a seal: a hash of its owner, its name and its contents. A file that has been
-// damaged, renamed or saved for another owner doesn't match its seal, and counts as missing. That
-// also covers a power cut, so nothing is synced.
+// damaged, renamed or saved for another owner doesn't match its seal, and counts as missing.
 import codec
 import io
 import sha256 { Sha256 }
@@ -20,21 +19,29 @@ pub type Kind = probe | report | slowdowns
 pub fn open(path: Path, owner: Str) -> SealedFiles {
   files = SealedFiles { folder: io.Folder.open_or_create(path), owner }
   files.save(:probe, "", [])
-  files.folder.remove(files.name_of(:probe, ""), durable: false)
+  files.folder.remove(files.name_of(:probe, ""))
   files
 }
 
-// Saves all of it or nothing. A key can be any bytes.
+// Saves all of it durably, or fails and leaves no such file. A key can be any bytes.
 pub fn SealedFiles.save(self, kind: Kind, key: [u8], take contents: List<u8>) {
   name = @name_of(kind, key)
   contents.extend(@hash(name, contents))
-  @folder.save(name, contents, durable: false) catch io.Error {
+  @overwrite(name, contents) catch e {
+    // If only the last sync failed, the file is there. `e` is the failure to report.
+    @folder.remove(name) catch _ {}
+    fail e
+  }
+}
+
+fn SealedFiles.overwrite(self, name: Str, sealed: [u8]) {
+  @folder.save(name, sealed) catch io.Error {
     reason: :is_folder | :link | :not_file | :denied,
     ..,
   } {
     // Something else has taken the file's place.
-    @folder.remove_tree(name, durable: false)
-    @folder.save(name, contents, durable: false)
+    @folder.remove_tree(name)
+    @folder.save(name, sealed)
   }
 }
 
