@@ -1,10 +1,12 @@
 // These tests run the real main several times with one --memory folder, while the archive changes.
-import json
+import json { Json }
+import random
 import server/scenarios {
   CommandResult, FakeResponse, PeerRequest, Peers, count_writes_containing, main_host, peer_address,
   run_command, start_command, write_file,
 }
 import tasks
+import ./audit
 import ./main
 import ./report { Report, Run, Timing }
 
@@ -452,6 +454,103 @@ test "runs that share the folder at once lose nothing of each other's" {
 
     for range in ranges {
       expect night(range).stdout.ends_with("0 new, 1 known. Reports: 0 downloaded, 6 remembered.\n")
+    }
+  })
+}
+
+// ## Drawn nights
+//
+// Each night is compared with the same run without --memory, and with a plain model of the folder.
+
+data Marks is Json { groups: List<MarkedGroup>, summary: Counts }
+data MarkedGroup { slowed: List<Mark>, perhaps_slowed: List<Mark> }
+data Mark { known: Bool }
+data Counts { new: Int, known: Int, downloaded: Int, remembered: Int }
+
+// `blamed` has a line such as "w s1 A b100" for each suspect of each slowdown that's been reported.
+data Model { kept: Set<Text> = Set(), blamed: Set<Text> = Set() }
+
+fn blame_lines(change: audit.Change) -> List<Text> {
+  suspects = change.suspects else panic("a slowdown has suspects")
+  (first, last) = (audit.number(suspects.first), audit.number(suspects.last))
+  Peers.listed
+    .filter(id => first <= audit.number(id) <= last)
+    .map(id => "{change.shader} {change.source} {change.setup["gpu"]} {id}")
+}
+
+fn Model.check_night(edit self, options: Str, settle: Int, peeks: Bool) {
+  plain = run_command("--json {options}")
+  wanted = Peers.take_asked()
+  result = night("--json {options} --settle {settle} {if peeks { "--peek" } else { "" }}")
+  asked = Peers.take_asked()
+  expect asked == wanted.filter(id => not @kept.has(id))
+
+  fetched = asked.filter(id => not Peers.unusual.has(id))
+  for at, id in Peers.listed {
+    if fetched.has(id) and Peers.listed[at + 1..].size >= settle { @kept.add(id) }
+  }
+
+  if plain.exit_code == 3 {
+    expect result == plain
+    return
+  }
+
+  output = json.decode<audit.Output>(plain.stdout)
+  lines = output.slowdowns().map(change => blame_lines(change))
+  are_known = lines.map(own => own.any(line => @blamed.has(line)))
+  new = are_known.count(is_known => not is_known)
+  lacking =
+    Peers.listed.count(id => audit.number(id) > audit.number(output.summary.newest_with_results))
+  if new == 0 and lacking >= drawn_lasting {
+    expect result.exit_code == 3 and result.stdout == ""
+    return
+  }
+
+  expect result.exit_code == min(new, 1) and json.decode<audit.Output>(result.stdout) == output
+  marks = json.decode<Marks>(result.stdout)
+  expect marks.groups.flat_map(group => group.slowed + group.perhaps_slowed).map(mark => mark.known)
+    == are_known
+  expect marks.summary == Counts {
+    new,
+    known: lines.size - new,
+    downloaded: fetched.size,
+    remembered: output.summary.reports - fetched.size,
+  }
+
+  if not peeks { @blamed.extend(lines.join([])) }
+}
+
+const drawn_lasting = 6
+
+test "over drawn nights, memory changes no finding, and knows just what was reported" (seed: u32) {
+  with_farm(() => {
+    var rng = random.new(seed), model = Model {}, newest = 30
+    Peers.time(
+      [("w", "s1", "A"), ("w", "s2", "A"), ("w", "s1", "B"), ("x", "s1", "A")].map(
+        ((name, source, gpu)) => {
+          first = 10 + rng.below(8)
+          steps: List<(Int, Int)> = [
+            (0, 1000),
+            (first, 1100 + 200 * rng.below(2)),
+            (first + 6 + rng.below(20), 1700),
+          ]
+          Shader { name, source, gpu, steps }
+        }
+      )
+    )
+
+    for _ in 0..5 {
+      // Old builds drop off the list, others come and go, and the newest may have no results.
+      newest += rng.below(6)
+      Peers.list(ids(rng.below(8), newest).filter(_ => rng.chance(0.95)))
+      stopped_at = newest - if rng.chance(0.3) { rng.below(12) } else { 0 }
+      missing = Peers.listed.filter(id => rng.chance(0.15) or audit.number(id) > stopped_at)
+      Peers.mend()
+      Peers.answer(missing.filter(id => not model.kept.has(id)), not_found)
+
+      skipped = Peers.listed[rng.below(Peers.listed.size)]
+      options = "--lasting {drawn_lasting} --min-rise {5 + 15 * rng.below(2)} --skip {skipped}"
+      model.check_night(options, settle: rng.below(15), peeks: rng.chance(0.25))
     }
   })
 }
