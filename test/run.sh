@@ -31,3 +31,35 @@ code=0
 env -u BUILDS_URL "$PROGRAM" 2> err || code=$?
 [ "$code" = 2 ]
 grep -q "BUILDS_URL isn't set" err
+
+# Four runs fill one folder at once. The next finds the same, all of it known, and mostly remembered.
+cat > nights.sh <<'NIGHTS'
+for run in 1 2 3 4; do
+  ("$PROGRAM" --memory night --json > /dev/null; echo $? > "code-$run") &
+done
+wait
+"$PROGRAM" --memory night --json > again.json
+echo $? > code-again
+"$PROGRAM" --json > plain.json
+"$PROGRAM" --memory plain.json/night 2> err
+echo $? > code-unwritable
+NIGHTS
+python3 "$servers" --builds 2000 --shaders 100 sh nights.sh
+[ "$(cat code-again)" = 0 ]
+[ "$(cat code-unwritable)" = 3 ]
+grep -q "plain.json/night" err
+
+python3 - <<'CHECK'
+import json
+
+codes = {int(open(f"code-{run}").read()) for run in (1, 2, 3, 4)}
+assert codes in ({1}, {0, 1}), codes
+
+again, plain = json.load(open("again.json")), json.load(open("plain.json"))
+for group in again["groups"]:
+    assert all([change.pop("known") for change in group["slowed"] + group["perhaps_slowed"]])
+counts = [again["summary"].pop(name) for name in ("new", "known", "downloaded", "remembered")]
+assert again == plain
+assert counts[:2] == [0, 5] and counts[2] <= 20, counts
+assert counts[2] + counts[3] == plain["summary"]["reports"], counts
+CHECK
