@@ -26,14 +26,33 @@ pub fn Known.of(blames: [Blame]) -> Known {
   }
 
   var known = Known {}
-  for blame in blames {
-    range = Frozen.of(Set.of(blame.suspects))
-    for (shader, source) in blame.shaders {
-      known.ranges.get_or_insert(Subject { setup: blame.setup, shader, source }, []).push(range)
+  for done, blame in blames {
+    invariant every subject: Subject, id: Text {
+      known.has_blamed(subject, id) == any earlier in blames[..done] { earlier.names(subject, id) }
     }
+
+    known.add(blame)
   }
 
   known
+}
+
+fn Known.add(edit self, blame: Blame) {
+  claim every subject: Subject, id: Text {
+    @has_blamed(subject, id) == ((old self).has_blamed(subject, id) or blame.names(subject, id))
+  }
+
+  range = Frozen.of(Set.of(blame.suspects))
+  for done, (shader, source) in blame.shaders {
+    invariant every subject: Subject, id: Text {
+      @has_blamed(subject, id)
+        == ((old self).has_blamed(subject, id)
+          or (blame.names(subject, id)
+            and blame.shaders[..done].has((subject.shader, subject.source))))
+    }
+
+    @ranges.get_or_insert(Subject { setup: blame.setup, shader, source }, []).push(range)
+  }
 }
 
 fn Known.has_blamed(self, subject: Subject, id: Text) -> Bool {

@@ -197,6 +197,16 @@ fn run(options: Options) -> Bool {
   // **A run that has made something known doesn't then fail.**
   claim if fails { Memory.make_known never returned _ }
 
+  // **Without --memory, no file is touched.**
+  claim if options.memory is none { memory.open never called }
+  claim never uses files except [
+    memory.open,
+    Memory.keep,
+    Memory.recall,
+    Memory.known,
+    Memory.make_known,
+  ]
+
   (server, reports, archive_url) = connect() catch e { fail Failure.bad_usage("{e}") }
   night = open_memory(options, archive_url)
   order = server.build_order() catch e { fail Failure.no_answer("can't get the build order: {e}") }
