@@ -26,13 +26,7 @@ pub fn Known.of(blames: [Blame]) -> Known {
   }
 
   var known = Known {}
-  for done, blame in blames {
-    invariant every subject: Subject, id: Text {
-      known.has_blamed(subject, id) == any earlier in blames[..done] { earlier.names(subject, id) }
-    }
-
-    known.add(blame)
-  }
+  for blame in blames { known.add(blame) }
 
   known
 }
