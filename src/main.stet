@@ -197,6 +197,9 @@ fn run(options: Options) -> Bool {
   // **A run that has made something known doesn't then fail.**
   claim if fails { Memory.make_known never returned _ }
 
+  // The rule for which reports are kept is on `download`, so nothing else may keep one.
+  claim never uses Memory.keep except [download]
+
   // **Without --memory, no file is touched.**
   claim if options.memory is none { memory.open never called }
   claim never uses files except [
