@@ -9,6 +9,7 @@ None.
 3. A single build is blamed only when both it and the build just before it were measured, for that
    shader on that setup.
 4. A clear, lasting slowdown is found, and the build that caused it is in the range that's reported.
+   Only `--unfixed` leaves one out, and only if it has been fixed.
 5. No report is downloaded twice, and beyond a first survey, only where there's doubt. A steady
    shader's 1,000 builds take at most 50 downloads.
 6. A server's failure is never taken for a build without results, or for "nothing slowed down".
@@ -18,6 +19,9 @@ None.
    its output and reported it. A run that exits with 2 or 3, or has `--peek`, makes nothing known.
 10. Nothing is written outside the `--memory` folder, and no token is written. What's damaged there
     counts as never kept.
+11. `--unfixed` changes nothing about which reports are downloaded, or about the range and measurements
+    of a slowdown that remains. It leaves out no undecided rise.
+12. One fast measurement is never enough to leave a slowdown out.
 
 ## Other rules
 - Machines are alike only if every property of their setups is, in any order. Their samples are pooled.
@@ -30,7 +34,11 @@ None.
 - A slowdown that's still there in a series' newest result counts as lasting after three builds, or a
   few more if that shader often spikes. One fast result at the end of a series isn't a fix, but two are.
   One doesn't clear an undecided rise either, unless that rise is a single build.
-- A slowdown that lasted is still reported if it was fixed later.
+- Without `--unfixed`, a slowdown that lasted is still reported if it was fixed later.
+- By rule 1, the time now that `--unfixed` goes by is from the slowdown's own source and setup. Once
+  either has changed, that's its last three measurements, however fast or slow the shader is since.
+- By rule 7, a run whose slowdowns are all left out has no answer (exit 3) if the results have stopped.
+- By rule 9, a slowdown that's left out isn't made known. One that was known already stays so.
 - A slowdown that's fixed within `--lasting` builds isn't blamed, even if it soon comes back: its
   return is. The fix is sure to be seen only if it holds for three builds, and an eighth of `--lasting`.
 - The end of a speedup that was over within `--lasting` builds isn't a slowdown. Nor is a slow creep.
