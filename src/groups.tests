@@ -5,7 +5,7 @@ fn slowed_in(shader: Str, first: Int, last: Int, time: Int = 120) -> Slowed {
   series = series_of(List.filled(first, 100) + List.filled(last - first, 0) + [time, time, time])
   found = slowdown.establish(series[..first], series[first..], 5) else panic("it's a clear jump")
   subject = Subject { setup: Frozen.of([]), shader, source: "s1" }
-  Slowed { subject, slowdown: found, latest: series[series.size - 1] }
+  Slowed { subject, slowdown: found, newest: copy series[first..] }
 }
 
 fn names(members: [Slowed]) -> Text { members.map(slowed => slowed.subject.shader).join(" ") }
@@ -60,7 +60,7 @@ test "each slowdown is in exactly one group, whose heading is true of it" (
   for found in groups {
     heading = found.suspects
     expect not found.members.is_empty()
-    expect found.members.map(slowed => -slowed.latest.time).is_sorted()
+    expect found.members.map(slowed => -slowed.latest().time).is_sorted()
     for i, own in ranges {
       expect found.members.has(all_slowed[i]) == (own == heading)
       if not found.possible_members.has(all_slowed[i]) { continue }

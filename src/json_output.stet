@@ -73,7 +73,7 @@ fn established_change(slowed: Slowed, builds: [Text], recap: Recap?) -> Change {
   Change {
     ..change_of(slowed.subject, slowed.slowdown.before, slowed.slowdown.after, builds),
     suspects: suspects_of(slowed.slowdown.suspects(), builds),
-    latest: point_of(slowed.latest, builds),
+    latest: point_of(slowed.latest(), builds),
     known: recap?.known.has(slowed, builds),
   }
 }

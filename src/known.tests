@@ -11,7 +11,7 @@ fn slowed_at(first: Size, last: Size, subject: Subject = subject_of("w")) -> Slo
   before = List.filled_by(3, i => Measurement { build: first - 3 + i, time: 10, sample_count: 1 })
   after = List.filled_by(3, i => Measurement { build: last + i, time: 20, sample_count: 1 })
   found = slowdown.establish(before, after, 5) else panic("it doubles")
-  Slowed { subject, slowdown: found, latest: after[2] }
+  Slowed { subject, slowdown: found, newest: after }
 }
 
 fn ids_from(first: Int) -> List<Text> { List.filled_by(30, i => "b{first + i}") }

@@ -10,8 +10,12 @@ import ./slowdown { Slowdown, min_builds }
 // This also limits how many whole reports are in memory.
 const parallel_downloads = 8
 
-// `latest` is the subject's newest measurement, which shows whether it has recovered since.
-pub data Slowed { subject: Subject, slowdown: Slowdown, latest: Measurement }
+// `newest` has the subject's three newest measurements, which show whether it has recovered since.
+pub data Slowed { subject: Subject, slowdown: Slowdown, newest: List<Measurement> }
+  where newest.size == 3 and newest[0].build < newest[1].build < newest[2].build
+
+pub fn Slowed.latest(self) -> Measurement { @newest[2] }
+
 pub data Doubtful { subject: Subject, rise: Undecided }
 
 pub data Outcome {
@@ -77,7 +81,7 @@ pub fn run<E>(
     every slowed in result.slowed {
       were_measured(slowed.subject, slowed.slowdown.before)
         and were_measured(slowed.subject, slowed.slowdown.after)
-        and was_measured(slowed.subject, slowed.latest)
+        and were_measured(slowed.subject, slowed.newest)
     }
   }
 
@@ -248,7 +252,7 @@ fn Search.outcome(self) -> Outcome {
   claim every slowed in result.slowed {
     @history.series.get(slowed.subject) is some(series)
       and is_drawn_from(slowed.slowdown.before, slowed.slowdown.after, series)
-      and series.last() == slowed.latest
+      and series.last_items(3) == slowed.newest
   }
 
   claim every doubtful in result.doubtful {
@@ -271,7 +275,7 @@ fn Search.outcome(self) -> Outcome {
   for subject, series in @history.series {
     findings = examine.examine(series, @coverage, @criteria)
     for slowdown in findings.slowdowns {
-      outcome.slowed.push(Slowed { subject, slowdown, latest: series[series.size - 1] })
+      outcome.slowed.push(Slowed { subject, slowdown, newest: copy series.last_items(3) })
     }
 
     for rise in findings.undecided { outcome.doubtful.push(Doubtful { subject, rise }) }

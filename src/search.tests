@@ -477,7 +477,7 @@ test "however a series ends, one more fast result leaves its slowdown as it was"
 
   times[last] = each(50_000, 100_000, 104_000)
   outcome = search_series(times, report_count)
-  expect outcome.ranges() == expected and outcome.slowed[0].latest.build == last
+  expect outcome.ranges() == expected and outcome.slowed[0].latest().build == last
 }
 
 // The steady shader has the builds before the newest downloaded, whatever the other one shows.

@@ -89,7 +89,7 @@ fn evidence_lines(slowed: Slowed, builds: [Text], recap: Recap?) -> List<Text> {
   mark = if is_known(slowed, builds, recap) { " [known]" } else { "" }
   var lines: List<Text> = ["  {change_text(slowed.subject, before, after)}{mark}"]
   lines.extend(sides_lines(before, after, builds))
-  lines + ["    latest: {measurements_text([slowed.latest], builds)}"]
+  lines + ["    latest: {measurements_text([slowed.latest()], builds)}"]
 }
 
 fn sides_lines(before: [Measurement], after: [Measurement], builds: [Text]) -> List<Text> {
