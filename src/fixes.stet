@@ -1,7 +1,14 @@
-// Which slowdowns have been fixed since.
+// Leaves out the slowdowns that have been fixed since.
 import ./history { median_time }
-import ./search { Slowed }
+import ./search { Outcome, Slowed }
 import ./slowdown { Percent, is_slower }
+
+pub fn leave_out(take outcome: Outcome, min_rise: Percent) -> Outcome {
+  found_count = outcome.slowed.size
+  outcome.slowed.retain(slowed => not is_fixed(slowed, min_rise))
+  outcome.fixed_count = found_count - outcome.slowed.size
+  outcome
+}
 
 // Returns whether the time now is less than `min_rise` above the time before the slowdown, and
 // nearer to that than to the time after it.

@@ -33,6 +33,7 @@ data Summary {
   newest_with_results: Text,
   series: Int,
   series_too_short: Int,
+  fixed: Int?,
   new: Int?,
   known: Int?,
   downloaded: Int?,
@@ -59,6 +60,7 @@ pub fn render(outcome: Outcome, builds: [Text], recap: Recap?) -> Text {
       newest_with_results: builds[outcome.newest_with_results else panic("an answer has results")],
       series: outcome.series_count,
       series_too_short: outcome.short_series_count,
+      fixed: outcome.fixed_count,
       new: recap?.new_count,
       known: recap?.known_count,
       downloaded: recap?.downloaded_count,

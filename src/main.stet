@@ -9,6 +9,7 @@ import settings
 import system
 import ./archive { Archive }
 import ./build_server { BuildServer }
+import ./fixes
 import ./json_output
 import ./known { Known }
 import ./memory { Memory }
@@ -31,6 +32,7 @@ data Options {
   skip: List<Text> = [],     // treat this build as having no results
   min_rise: Percent = 5,     // the smallest slowdown to report
   lasting: BuildCount = 23,  // ignore a slowdown that's over in fewer builds than this
+  unfixed: Bool,             // leave out each slowdown that has been fixed since
   json: Bool,                // print JSON, with every measurement that was weighed
   memory: cli.File?,         // remember reports and slowdowns in this folder
   settle: Settle?,           // keep a report once this many builds follow it (default: 20)
@@ -221,10 +223,11 @@ fn run(options: Options) -> Bool {
     unsettled: memory.unsettled_builds(order, options.settle else default_settle),
   }
 
-  (outcome, recalled_count) = with Recalled = Counter {} {
+  (found, recalled_count) = with Recalled = Counter {} {
     (search_archive(sources, builds, options), Recalled.total())
   }
 
+  outcome = if options.unfixed { fixes.leave_out(found, options.min_rise) } else { found }
   known_before = known_slowdowns(sources.memory)
   has_new = outcome.slowed.any(slowed => not known_before.has(slowed, builds))
   if not has_new { check_results_are_recent(outcome, builds, options.lasting) }

@@ -188,6 +188,11 @@ test "without any servers, the mistake is named" {
       ("--settle 20", "--settle"),
       ("--memory night --settle 1000001", "--settle"),
       ("--memory night --settle -1", "--settle"),
+      ("--unfixed", "BUILDS_URL"),
+      ("--unfixed --json --min-rise 6 --to b119", "BUILDS_URL"),
+      ("--memory night --peek --unfixed", "BUILDS_URL"),
+      ("--unfixed=yes", "--unfixed"),
+      ("--unfixed --peek", "--peek"),
     )
     result = run_command(arguments)
     expect result.exit_code == 2 and result.stdout == "" and result.stderr.contains(named)
@@ -434,12 +439,23 @@ test "a drawn archive that ends in a long hole, with no slowdown, gives no answe
 
 // Runs the command on the builds b0, b1 and so on, with these times. A time of 0 is a 404.
 fn run_on(times: [Int], arguments: Str = "") -> CommandResult {
-  list_builds(times.size)
-  for build, time in times {
+  run_on_all([Track { times: copy times }], arguments)
+}
+
+// One source of a shader, with a time for each build, or 0 where it has none.
+data Track { name: Text = "water", source: Text = "s1", times: List<Int> }
+
+// A build that has no time in any track is a 404.
+fn run_on_all(tracks: [Track], arguments: Str) -> CommandResult {
+  list_builds(tracks[0].times.size)
+  for build in 0..tracks[0].times.size {
+    timings = tracks.filter(track => track.times[build] != 0).map(track => {
+      report.Timing { name: track.name, source: track.source, nanoseconds: [track.times[build]] }
+    })
+
     var response = FakeResponse { status: 404 }
-    if time != 0 {
-      timing = report.Timing { name: "water", source: "s1", nanoseconds: [time] }
-      response = FakeResponse { body: report_with(build, [timing]) }
+    if not timings.is_empty() {
+      response = FakeResponse { body: report_with(build, timings) }
     }
 
     Peers.script("archive/reports/b{build}", [response])
@@ -574,5 +590,152 @@ test "one fast result at the end doesn't clear a slowdown" {
 test "three fast results at the end are a fix, and two slow ones are no slowdown" {
   with_servers(() => {
     expect is_all_clear(run_on(each(slow_from(185, 196), slow_from(197, 198))))
+  })
+}
+
+// ## Leaving out what's fixed
+
+// The times of 200 builds. It's 1000 ns at first, and each step has a build and the time from
+// there.
+fn stepping(steps: [(Int, Int)]) -> List<Int> {
+  List.filled_by(200, build => steps.last_where(((from, _)) => from <= build)?.1 else 1000)
+}
+
+const reverted = stepping([(50, 1300), (120, 1000)])
+
+fn has_left_out(result: CommandResult, count: Str) -> Bool {
+  result.stdout.ends_with(" too short to judge.\nLeft out as fixed: {count}.\n")
+}
+
+fn is_all_fixed(result: CommandResult, count: Str = "1") -> Bool {
+  result.exit_code == 0
+    and result.stdout.starts_with("No unfixed slowdown was found.\n\n")
+    and has_left_out(result, count)
+}
+
+fn expect_blamed_as_usual(tracks: [Track], arguments: Str = "") {
+  usual = run_on_all(tracks, arguments)
+  expect headings(usual.stdout) == ["1 shader slowed at build b50:"]
+  expect run_on_all(tracks, "--unfixed {arguments}")
+    == CommandResult { exit_code: 1, stdout: usual.stdout + "Left out as fixed: 0.\n" }
+}
+
+test "--unfixed leaves out a slowdown that was reverted, and counts it" {
+  with_servers(() => {
+    expect run_on(reverted, "--unfixed") == CommandResult {
+      stdout: """
+        No unfixed slowdown was found.
+
+        Searched 200 builds, b0 to b199.
+        Used 28 reports, and came across 0 builds without results.
+        Followed 1 series, 0 of them too short to judge.
+        Left out as fixed: 1.
+
+        """,
+    }
+
+    expect run_on(reverted, "--unfixed --json") == CommandResult {
+      stdout: `{"groups":[],"undecided":[],"summary":{"builds":200,"reports":28,`
+        + `"builds_without_results":0,"newest_with_results":"b199","series":1,`
+        + `"series_too_short":0,"fixed":1}}`
+        + "\n",
+    }
+  })
+}
+
+test "--unfixed says so even if there was no slowdown" {
+  with_servers(() => {
+    expect is_all_fixed(run_on(stepping([]), "--unfixed"), "0")
+    expect run_on(stepping([]), "--unfixed --json").stdout.ends_with(`"fixed":0}}` + "\n")
+  })
+}
+
+test "a slowdown is left out if the time now is back near the time before" {
+  with_servers(() => {
+    (times, arguments): (List<Int>, Str) = each(
+      (stepping([(50, 1300), (120, 1049)]), ""),
+      (stepping([(50, 1300), (120, 700)]), ""),
+      (stepping([(50, 1300), (120, 1050)]), "--min-rise 6"),
+      (stepping([(50, 1080), (150, 1039)]), ""),
+      (stepping([(50, 1300), (198, 1000)]), ""),
+      (stepping([(50, 1300), (120, 1000), (199, 1300)]), ""),
+    )
+    expect is_all_fixed(run_on(times, "--unfixed {arguments}"))
+  })
+}
+
+test "a partial fix, one fast result or a fix after --to leaves a slowdown in" {
+  with_servers(() => {
+    (times, arguments): (List<Int>, Str) = each(
+      (stepping([(50, 1300), (120, 1050)]), ""),
+      (stepping([(50, 1080), (150, 1040)]), ""),
+      (stepping([(50, 1300), (199, 1000)]), ""),
+      (reverted, "--to b119"),
+    )
+    expect_blamed_as_usual([Track { times }], arguments)
+  })
+}
+
+test "each slowdown of a shader is judged by itself" {
+  with_servers(() => {
+    result = run_on(stepping([(50, 1300), (100, 1700), (150, 1300)]), "--unfixed")
+    expect result.exit_code == 1 and has_left_out(result, "1")
+    expect headings(result.stdout) == ["1 shader slowed at build b50:"]
+    expect is_all_fixed(run_on(stepping([(50, 1300), (100, 1700), (150, 1000)]), "--unfixed"), "2")
+  })
+}
+
+test "groups are formed from the slowdowns that remain" {
+  with_servers(() => {
+    (water, x, heading): (List<Int>, List<Int>, Text) = each(
+      (reverted, stepping([(49, 0), (50, 1300)]), "one of the 2 builds from b49 to b50:\n  x "),
+      (
+        stepping([(50, 1300)]),
+        stepping([(49, 0), (50, 1300), (120, 1000)]),
+        "build b50:\n  water ",
+      ),
+    )
+    tracks = [Track { times: water }, Track { name: "x", times: x }]
+    expect run_on_all(tracks, "").stdout.contains("Perhaps")
+
+    result = run_on_all(tracks, "--unfixed")
+    expect result.exit_code == 1 and has_left_out(result, "1")
+    expect result.stdout.starts_with("1 shader slowed at {heading}")
+    expect result.stdout.count("latest:") == 1 and not result.stdout.contains("Perhaps")
+  })
+}
+
+test "an undecided rise is never left out" {
+  with_servers(() => {
+    // This rise has only two builds before it, and is over by the end.
+    unsure = Track { name: "x", times: stepping([(2, 1300), (120, 1000)]) }
+    result = run_on_all([Track { times: reverted }, unsure], "--unfixed")
+    expect is_all_fixed(result) and result.stdout.contains("for lack of results:\n  x ")
+  })
+}
+
+test "another source's times neither fix a slowdown nor bring it back" {
+  with_servers(() => {
+    rewritten = Track { source: "s2", times: stepping([(0, 0), (160, each(1000, 1300))]) }
+    expect_blamed_as_usual([Track { times: stepping([(50, 1300), (160, 0)]) }, rewritten])
+
+    mended = Track { times: stepping([(50, 1300), (120, 1000), (160, 0)]) }
+    expect is_all_fixed(run_on_all([mended, rewritten], "--unfixed"))
+  })
+}
+
+test "a fixed slowdown doesn't hide that the results have stopped" {
+  with_servers(() => {
+    times = stepping([(50, 1300), (120, 1000), (177, 0)])
+    expect run_on(times, each("--unfixed", "--unfixed --json"))
+      == no_answer("no results after b176 (23 builds)")
+    expect is_all_fixed(run_on(times, "--unfixed --to b198"))
+  })
+}
+
+test "--help describes --unfixed" {
+  with_servers(() => {
+    lines = run_command("--help").stdout.lines()
+    expect lines.any(line => line.contains("--unfixed") and line.contains("has been fixed"))
   })
 }

@@ -389,6 +389,35 @@ test "known headings come before undecided rises, which are neither new nor know
   })
 }
 
+// ## With --unfixed
+
+const reverted = Shader { name: "w", steps: [(0, 1000), (50, 1300), (120, 1000)] }
+
+test "a known slowdown that's been fixed is neither new nor known, and isn't forgotten" {
+  with_farm(() => {
+    Peers.time([reverted])
+    expect night("--unfixed --to b119").exit_code == 1
+
+    result = night("--unfixed")
+    expect result.exit_code == 0 and not result.stdout.contains("Known:")
+    expect result.stdout.lines().last_items(2) is ["Left out as fixed: 1.", last]
+      and last.starts_with("Slowdowns: 0 new, 0 known.")
+
+    expect night().stdout.starts_with("Known: 1 shader slowed at build b50.\n")
+  })
+}
+
+test "a slowdown that's left out isn't made known" {
+  with_farm(() => {
+    Peers.time([reverted, x])
+    expect night("--unfixed").stdout.contains("fixed: 1.\nSlowdowns: 1 new, 0 known.")
+
+    result = night()
+    expect result.exit_code == 1 and result.stdout.starts_with("1 shader slowed at build b50:\n")
+    expect result.stdout.contains("Slowdowns: 1 new, 1 known.")
+  })
+}
+
 // ## Damage, crashes and two runs at once
 
 test "whatever is cut short, altered or removed counts as never kept" {

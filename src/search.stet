@@ -25,6 +25,7 @@ pub data Outcome {
   series_count: Size,
   short_series_count: Size,    // those that have too few measurements to show any slowdown
   newest_with_results: Size?,  // none only if there are no series
+  fixed_count: Size? = none,   // how many were left out of `slowed`, if fixed ones have been
 }
 
 type Search { coverage: Coverage, history: History, criteria: Criteria }

@@ -18,10 +18,14 @@ pub fn render(outcome: Outcome, builds: [Text], recap: Recap? = none) -> Text {
   }
 
   if not known_lines.is_empty() { lines.append(known_lines + [""]) }
-  if outcome.slowed.is_empty() { lines.extend(["No lasting slowdown was found.", ""]) }
+  if outcome.slowed.is_empty() {
+    kind = if outcome.fixed_count is none { "lasting" } else { "unfixed" }
+    lines.extend(["No {kind} slowdown was found.", ""])
+  }
 
   lines.append(undecided_lines(outcome.doubtful, builds))
   lines.append(summary_lines(outcome, builds))
+  if outcome.fixed_count is some(count) { lines.push("Left out as fixed: {count.with_commas()}.") }
   if recap is some(counts) { lines.push(recap_line(counts)) }
 
   // Names and ids come from the servers, and mustn't be able to forge a line or drive the terminal.
