@@ -27,6 +27,7 @@ pub data Summary {
   newest_with_results: Text,
   series: Int,
   series_too_short: Int,
+  fixed: Int?,
 }
 
 pub fn number(id: Str) -> Int { id.trim_prefix("b").to_int() else panic("no such build") }
@@ -141,6 +142,13 @@ fn stretches(archive: MadeUpArchive, measured: [Int], searched: [Int]) -> List<L
   found
 }
 
+// `times` has the series' time in each report that the run used, oldest first.
+pub fn is_fixed(change: Change, times: [Int], min_rise: Int) -> Bool {
+  now = middle(times.last_items(3))
+  (before, after) = (change.before.median_nanoseconds, change.after.median_nanoseconds)
+  100 * (now - before) < min_rise * before and 2 * now < before + after
+}
+
 // Returns the lines that the text should have for these groups. All times are under 10,000 ns.
 pub fn expected_lines(output: Output) -> List<Text> {
   var lines = List<Text>()
@@ -156,7 +164,8 @@ pub fn expected_lines(output: Output) -> List<Text> {
     lines.push("")
   }
 
-  if lines.is_empty() { ["No lasting slowdown was found.", ""] } else { lines }
+  if not lines.is_empty() { return lines }
+  ["No {if output.summary.fixed is none { "lasting" } else { "unfixed" }} slowdown was found.", ""]
 }
 
 fn blame(suspects: Suspects) -> Text {

@@ -739,3 +739,72 @@ test "--help describes --unfixed" {
     expect lines.any(line => line.contains("--unfixed") and line.contains("has been fixed"))
   })
 }
+
+// A shader that slows down, and then changes twice more. It has noise, strays and missing results.
+fn drawn_track(edit rng: random.Rng, name: Text) -> Track {
+  (slowed_at, changed_at) = (10 + rng.below(3), 25 + rng.below(20))
+  later_times = [800, 1000, 1000, 1030, 1040, 1050, 1080, 1300, 1700]
+  steps = [
+    (slowed_at, [1080, 1300][rng.below(2)]),
+    (changed_at, later_times[rng.below(later_times.size)]),
+    (changed_at + 10 + rng.below(25), later_times[rng.below(later_times.size)]),
+  ]
+  times = stepping(steps)[..60].map(time => {
+    match rng.below(30) {
+      0 | 1 => 0
+      2 => later_times[rng.below(later_times.size)]
+      else => time + rng.below(3)
+    }
+  })
+
+  Track { name, times }
+}
+
+// Returns what a run prints, and the builds whose reports it asks for.
+fn audited_run(tracks: [Track], arguments: Str) -> (audit.Output, List<Int>) {
+  start = Peers.calls.size
+  result = run_on_all(tracks, "--json {arguments}")
+  output = json.decode<audit.Output>(result.stdout)
+  expect result.exit_code == min(output.groups.size, 1)
+
+  asked = Peers.calls[start..].filter_map(
+    call => call.strip_prefix("archive/reports/").map(id => audit.number(id))
+  )
+  (output, asked.sorted())
+}
+
+test "over drawn histories, --unfixed leaves out what a plain model does, and no more" (seed: u32) {
+  with_servers(() => {
+    var rng = random.new(seed)
+    tracks = List.filled_by(4, i => drawn_track(edit rng, "shader-{i}"))
+    min_rise = 3 + rng.below(5)
+    options = "--min-rise {min_rise} --lasting {6 + rng.below(8)} --skip b{55 + rng.below(5)}"
+    (usual, usually_asked) = audited_run(tracks, options)
+    (output, asked) = audited_run(tracks, "--unfixed {options}")
+    expect asked == usually_asked and output.undecided == usual.undecided
+
+    unfixed = usual.slowdowns().filter(change => {
+      track = tracks.first_where(other => other.name == change.shader) else panic("it was drawn")
+      times = asked.map(build => track.times[build]).filter(time => time != 0)
+      not audit.is_fixed(change, times, min_rise)
+    })
+
+    shown = output.slowdowns()
+    expect shown.size == unfixed.size and unfixed.all(change => shown.has(change))
+    fixed = usual.slowdowns().size - unfixed.size
+    expect usual.summary.fixed is none
+      and output.summary == audit.Summary { ..usual.summary, fixed }
+
+    text = run_on_all(tracks, "--unfixed {options}")
+    expect text.stdout.starts_with(audit.expected_lines(output).join("\n"))
+    expect has_left_out(text, "{fixed}")
+  })
+}
+
+test "the count of those left out has commas" {
+  with_servers(() => {
+    times = List.filled(3, 1000) + List.filled(4, 1300) + List.filled(4, 1000)
+    tracks = List.filled_by(1200, i => Track { name: "shader-{i}", times })
+    expect is_all_fixed(run_on_all(tracks, "--unfixed --lasting 3"), "1,200")
+  })
+}

@@ -26,6 +26,19 @@ assert found == [
 assert output["summary"]["reports"] < 400, output["summary"]
 CHECK
 
+# None of the demo's slowdowns is ever fixed, so its noise and spikes mustn't get one left out.
+code=0
+python3 "$servers" --builds 2000 --shaders 2000 "$PROGRAM" --json --unfixed > unfixed.json || code=$?
+[ "$code" = 1 ]
+
+python3 - <<'CHECK'
+import json
+
+unfixed = json.load(open("unfixed.json"))
+assert unfixed["summary"].pop("fixed") == 0
+assert unfixed == json.load(open("out.json"))
+CHECK
+
 # Without the servers' addresses, it says what's missing.
 code=0
 env -u BUILDS_URL "$PROGRAM" 2> err || code=$?
