@@ -15,7 +15,7 @@ import ./known { Known }
 import ./memory { Memory }
 import ./recap { Recap }
 import ./report { Report }
-import ./search { Outcome }
+import ./search { Outcome, Slowed }
 import ./shape { BuildCount, Criteria }
 import ./slowdown { Percent, min_builds }
 import ./text_output
@@ -174,7 +174,18 @@ fn known_slowdowns(night: Memory?) -> Known {
   found.known() catch e { fail memory_failure(e) }
 }
 
-// Returns whether it found a new slowdown.
+// Whether these are the slowdowns that the search found, less the fixed ones if that was asked for.
+spec fn is_to_report(all_slowed: [Slowed], options: Options) -> Bool {
+  any search.run(_, _, _) returned found {
+    if options.unfixed {
+      all_slowed == found.slowed.filter(slowed => not fixes.is_fixed(slowed, options.min_rise))
+    } else {
+      all_slowed == found.slowed
+    }
+  }
+}
+
+// Returns whether it reported a new slowdown.
 fn run(options: Options) -> Bool {
   // **A server's failure never passes for an answer.**
   claim before io.write_stdout(_) { BuildServer.build_order returned _ and search.run returned _ }
@@ -187,14 +198,19 @@ fn run(options: Options) -> Bool {
     }
   }
 
-  // **A run makes known only what it found, once that's all been written,** and never with --peek.
+  // **A run makes known only what it reports, once that's all been written,** and never
+  // with --peek.
   claim before Memory.make_known(_, blames) {
     not options.peek
       and io.write_stdout returned _
       and any Known.additions(_, slowed, _) returned added {
-        added == blames and any search.run(_, _, _) returned outcome { outcome.slowed == slowed }
+        added == blames and is_to_report(slowed, options)
       }
   }
+
+  // **It prints the slowdowns that it found, but for those that --unfixed leaves out.**
+  claim before text_output.render(shown, _, _) { is_to_report(shown.slowed, options) }
+  claim before json_output.render(shown, _, _) { is_to_report(shown.slowed, options) }
 
   // **A run that has made something known doesn't then fail.**
   claim if fails { Memory.make_known never returned _ }

@@ -20,6 +20,7 @@ pub type Slowdown { pub readonly before: List<Measurement>, pub readonly after: 
   claim @before.size >= 3 and @after.size >= 3
   claim is_in_build_order(@before) and is_in_build_order(@after)
   claim @before[@before.size - 1].build < @after[0].build
+  claim median_time(@before) < median_time(@after)
 
 // No build is there twice, so a count of measurements is a count of builds.
 fn is_in_build_order(series: [Measurement]) -> Bool {
