@@ -185,6 +185,15 @@ spec fn is_to_report(all_slowed: [Slowed], options: Options) -> Bool {
   }
 }
 
+// Whether this has the slowdowns to report, every undecided rise, and a count of what's left out.
+spec fn is_to_print(shown: Outcome, options: Options) -> Bool {
+  is_to_report(shown.slowed, options) and any search.run(_, _, _) returned found {
+    shown.doubtful == found.doubtful
+      and (not options.unfixed
+        or (shown.fixed_count is some(count) and shown.slowed.size + count == found.slowed.size))
+  }
+}
+
 // Returns whether it reported a new slowdown.
 fn run(options: Options) -> Bool {
   // **A server's failure never passes for an answer.**
@@ -209,8 +218,8 @@ fn run(options: Options) -> Bool {
   }
 
   // **It prints the slowdowns that it found, but for those that --unfixed leaves out.**
-  claim before text_output.render(shown, _, _) { is_to_report(shown.slowed, options) }
-  claim before json_output.render(shown, _, _) { is_to_report(shown.slowed, options) }
+  claim before text_output.render(shown, _, _) { is_to_print(shown, options) }
+  claim before json_output.render(shown, _, _) { is_to_print(shown, options) }
 
   // **A run that has made something known doesn't then fail.**
   claim if fails { Memory.make_known never returned _ }
