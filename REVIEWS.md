@@ -78,3 +78,90 @@ All of it used the built program, and fake servers over HTTP.
   a full disk, and six runs at once with three of them killed.
 - Size: 100,000 builds took 1.4 s, and 48,000 builds without reports 16 s. The slowest was 27 s, for 2,000
   builds of 500 shaders that are often edited. I didn't try a 1 GiB report.
+
+## 2027-01-08, a second review, of a31acf7
+
+The code hasn't changed since the review above, so its two bugs stand. Three more were found, all in the
+search. The cases have the same defaults as above, and no noise.
+
+### Bug 3. A machine that runs in stretches is lost after it's been seen, and its slowdown with it
+
+- **Input:** two setups. On Heron, w takes 1000 in every build. Kite times just the builds where `i % 24`
+  is 12 to 19, as a machine would that runs eight hours a day on hourly builds. There w takes 1000 before
+  b100, and 1300 from b100 to the end.
+- **Right answer:** `1 shader slowed at one of the 17 builds from b92 to b108:`, with exit 1, as
+  `--lasting 3` gives. Kite is idle for 16 builds at a time, and README.md says "Once seen, a machine that
+  seldom runs is followed across gaps of up to `--lasting` builds." That's rule 4 of NOTES.md too. Its line
+  on when a series has broken off promises less than README.md does.
+- **What it did:** `No lasting slowdown was found.`, with exit 0, nothing undecided, and `Followed 2 series,
+  0 of them too short to judge.` It had nine of Kite's results, from b108 to b187, and none from before.
+- I drew 200 histories for each schedule, with its phase and the slowdown's build at random. These are
+  the ones where Kite was seen, and had six or more results on each side of the slowdown:
+
+  | Kite's builds on, then off | Builds | Missed, with nothing undecided |
+  |-|-|-|
+  | 8, 16 | 200 | 64 of 191 |
+  | 8, 16 | 1,000 | 31 of 200 |
+  | 4, 8 | 200 | 48 of 200 |
+  | 12, 12 | 200 | 11 of 200 |
+  | 5, 20 | 200 | 66 of 176 |
+  | 10, 4 | 200 | 0 of 200 |
+
+  With 100 noisy, spiking shaders on each machine, none of 200 was missed on the first schedule.
+
+### Bug 4. A rise that's under `--min-rise` is blamed, and is charged with an earlier build's rise too
+
+- **Input:** 1000, then 1018 from b40, and 1056 from b70. Those are rises of 1.8% and 3.7%, 30 builds apart.
+- **Right answer:** exit 0, as it gives with `--from b40`, or even `--from b1`. `--min-rise` is "the smallest
+  slowdown to report", and no build made w 5% slower.
+- **What it did:** exit 1, with `1 shader slowed at build b70:` and `1000 ns -> 1056 ns (+5.6%)`. The next
+  line contradicts that: `before: b67 1018 ns, b68 1018 ns, b69 1018 ns`.
+- With `--min-rise 20`, 1047 from b40 and 1212 from b70 blames b70 for 21.2%, where it cost 15.8%. Of 600
+  drawn histories with two or three rises, each of at most 0.9 of `--min-rise`, 26 had a slowdown reported.
+  This looks like the mirror of bug 1, and unlike bug 2 it needs no noise.
+
+### Bug 5. One brief slowdown in the past holds up the alarm for a new one
+
+| The shader's time | Builds | Slow builds at the end |
+|-|-|-|
+| 1000, 1300 from b82, 1000 from b101, 1300 from b121 | b0 to b128 | 8 |
+| 1000, 1300 from b25, 1000 from b47, 2000 from b298 | b0 to b301 | 4 |
+
+- **Right answer:** b121 or b298 is blamed, with exit 1. By NOTES.md, a slowdown that's still there lasts
+  "after three builds, or a few more if that shader often spikes". These shaders never spike or flip. The
+  first row is a change that's landed, reverted and landed again. Without its first slowdown, b121 is
+  blamed once b123 is in.
+- **What it did:** `No lasting slowdown was found.` and exit 0 for both, with the rise listed as undecided.
+  So a nightly job doesn't alert. It's the least of the three, since a few more builds do bring the alarm.
+
+### For the owner to decide
+
+Each was seen, and none is counted as a bug.
+- **A few broken builds take the blame for an earlier slowdown.** 1300 in place of 1000 from b50, but 50 in
+  b60 to b64, as when a shader draws nothing, blames b65 alone, for `50 ns -> 1300 ns (+2500.0%)`. b50 isn't
+  named. If w is back at 1000 from b120, `--unfixed` still reports b65, and exits with 1.
+- **A steep creep exits with 0.** 2% a build from b50 to b89 more than doubles the time, and is only listed
+  as undecided. At 4% a build from b81 to b120, just b118 to b119 is blamed, for 17% of the 380%.
+- **A rise just over `--min-rise` can be missed, though it's far above the noise.** Of 600 drawn rises of
+  5.5% to 7%, with up to 0.5% of noise, 14 were, with nothing undecided. All 14 were of 5.5%.
+- **A machine that seldom runs can cost the whole archive.** README.md says a third, for one build in ten.
+  With 3,000 shaders as noisy as the demo's usual ones, that was 651 reports of 1,000. At one build in
+  twenty it was all 5,000 of 5,000, with 125 s of processor time and 500 MB.
+- **Some likely answers from a server end the run with 3:** `"next": ""` on the last page if an empty cursor
+  starts the list again, a redirect from the build server, a number as a setup's value, and a time of 1000.5.
+
+### What else was tried, and held
+
+All of it used the built program, and fake servers over HTTP.
+- The search, in drawn histories: `--min-rise` from 1 to 1000 with `--lasting` from 3 to 1000, sources that
+  are edited and reverted, shaders that come and go, noise that changes partway, slow warm-up samples,
+  archives with one report in 5 to 60 builds, and runs of up to ten slowdowns, 1 to 30 builds apart.
+- `--memory`: 40 series of 36 nights, with a `--from` that slides. Each slowdown was new exactly once, and
+  the findings were those of a run without it.
+- Size: a report of exactly 1 GiB was read, kept and recalled, in 8 s and 2.8 GB. One more byte gives exit 3.
+  A report of 150 MB that gzip shrinks 600 times was read too.
+- The servers: each token goes only to its own server, even with both on one host. Connections that are
+  dropped, reset or stalled, before or during a body, are tried again. So is a 429 with a `Retry-After` of up
+  to 61 s, though one of an hour ends the run at once.
+- Odd input: addresses with a path or a query, reports with a byte order mark, extra fields, a repeated key
+  or control characters, and a closed standard output, which makes nothing known.
