@@ -9,8 +9,12 @@ fn timing(name: Str, time: Int, source: report.SourceId = "s1") -> Timing {
   Timing { name, source, nanoseconds: [time] }
 }
 
+fn run_on(gpu: Str, shaders: List<Timing>) -> Run {
+  Run { setup: Map.of_pairs([("gpu", "{gpu}")]), shaders }
+}
+
 fn report_on(gpu: Str, shaders: List<Timing>) -> Report? {
-  Report { build: "", runs: [Run { setup: Map.of_pairs([("gpu", "{gpu}")]), shaders }] }
+  Report { build: "", runs: [run_on(gpu, shaders)] }
 }
 
 fn water(time: Int, source: report.SourceId = "s1", gpu: Str = "A") -> Report? {
@@ -433,6 +437,22 @@ test "on any schedule, a machine that's seen once is followed to both of its end
   first_slow = 3 + rng.below(timed.size - 5)
   expect ranges_on_some_builds(timed, timed[first_slow])
     == [(timed[first_slow - 1] + 1, timed[first_slow])]
+}
+
+// Searches 200 builds. Heron times them all, and Kite only those that `is_timed` picks.
+fn search_with_kite(culprit: Int, is_timed: fn(Int) -> Bool) -> Outcome {
+  run(200, defaults, build => {
+    var runs: List<Run> = [run_on("Heron", [timing("water", 1000)])]
+    if is_timed(build) {
+      runs.push(run_on("Kite", [timing("water", if build < culprit { 1000 } else { 1300 })]))
+    }
+
+    some(Report { build: "", runs })
+  })
+}
+
+test "a slowdown is found on a machine that runs for eight builds in every 24" {
+  expect search_with_kite(100, build => 12 <= build % 24 <= 19).ranges() == [(92, 108)]
 }
 
 test "a source or a shader that's in just one build costs few downloads, wherever it is" {
