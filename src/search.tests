@@ -455,6 +455,39 @@ test "a slowdown is found on a machine that runs for eight builds in every 24" {
   expect search_with_kite(100, build => 12 <= build % 24 <= 19).ranges() == [(92, 108)]
 }
 
+// The range of a slowdown at `culprit`, for someone who reads every report.
+fn range_among(is_timed: [Bool], culprit: Int) -> (Size, Size) {
+  var first = culprit, last = culprit
+  while not is_timed[first - 1] { first -= 1 }
+  while not is_timed[last] { last += 1 }
+  (first, last)
+}
+
+fn expect_found_if_seen(is_timed: [Bool], culprit: Int) {
+  outcome = search_with_kite(culprit, build => is_timed[build])
+  if any build in 0..200 {
+    is_timed[build] and outcome.coverage.statuses[build] is :reported
+  } {
+    expect outcome.ranges() == [range_among(is_timed, culprit)]
+  }
+}
+
+test "a machine that runs in regular stretches is followed, wherever its round starts" {
+  (on, off) = each((8, 16), (4, 8), (12, 12), (5, 20), (2, 23))
+  (phase, culprit) = (each(0..on + off), each(60, 77, 100, 118, 139))
+  expect_found_if_seen(List.filled_by(200, build => (build + phase) % (on + off) < on), culprit)
+}
+
+test "a machine that's been seen is followed across any gaps of up to 23 builds" (seed: u32) {
+  var rng = random.new(seed), is_timed = List.filled(rng.below(24), false)
+  while is_timed.size < 200 {
+    is_timed.grow_by(1 + rng.below(if rng.chance(0.5) { 4 } else { 40 }), true)
+    is_timed.grow_by(if rng.chance(0.3) { 23 } else { rng.below(24) }, false)
+  }
+
+  expect_found_if_seen(is_timed[..200], 75 + rng.below(50))
+}
+
 test "a source or a shader that's in just one build costs few downloads, wherever it is" {
   (only, lasting) = (each(0, 1, 100, 115, 399), each(23, 100))
   odd_one = each(water(100, "s2"), report_on("A", [timing("water", 100), timing("fog", 100)]))
