@@ -51,7 +51,8 @@ None.
   or two measurements. One flip is only a stray time, and by rule 4 doesn't count, even in a short series.
 - If missing results hide whether a slowdown lasted, and three builds show it, it's reported.
 - A series is taken to have broken off only where three reports in a row lack it. If it's missing from
-  the next report a quarter of the time, or its setup was seen just once, it takes `--lasting` builds.
+  the next report a quarter of the time, or the first of those three has no sample from its setup, it
+  takes more than `--lasting` builds.
 - A measured build that fits neither side of a jump stays in the suspect range.
 - Shaders are grouped by their exact range, narrowest range first. Those whose range overlaps just
   one of the groups so far are shown under it as "perhaps", with their own range.

@@ -160,7 +160,7 @@ pub spec fn is_drawn_from(
 fn end_probes(series: [Measurement], coverage: Coverage, criteria: Criteria) -> List<Probe> {
   var probes = edge_probes(series, coverage, criteria)
   if probes.is_empty() and is_intermittent(series, coverage) {
-    probes = resumption_probes(series, coverage, criteria)
+    probes = resumption_probes(series, coverage, criteria, _ => true)
   }
 
   if not probes.is_empty() or series.size == 1 { return probes }
@@ -196,7 +196,7 @@ fn edge_probes(series: [Measurement], coverage: Coverage, criteria: Criteria) ->
 }
 
 // Returns whether a series is often missing from the report after one that has it, as when its
-// machine only runs at night.
+// shader is only timed at night.
 fn is_intermittent(series: [Measurement], coverage: Coverage) -> Bool {
   var lapses = 0
   for i in 1..series.size {
@@ -206,23 +206,31 @@ fn is_intermittent(series: [Measurement], coverage: Coverage) -> Bool {
   lapses > 0 and 4 * lapses >= series.size - 1
 }
 
-// A few reports without an intermittent series don't show that it has broken off. So it's looked
-// for in all the `lasting` builds beyond each break, farthest first.
+// Looks for a series beyond each break, across a gap of up to `lasting` builds, farthest first.
+// `may_be_pause` is given the nearest build there that has a report, and says whether to look.
 pub fn resumption_probes(
   series: [Measurement],
   coverage: Coverage,
   criteria: Criteria,
+  may_be_pause: fn(Size) -> Bool,
 ) -> List<Probe> {
   var probes = List<Probe>()
+  reach = criteria.lasting + 1
   for i, measurement in series {
     build = measurement.build
-    start = max(build - criteria.lasting, 0)
-    end = min(build + 1 + criteria.lasting, coverage.statuses.size)
-    if is_break(series, i, criteria) and coverage.bisect(start, build) is some(probe) {
+    start = max(build - reach, 0)
+    end = min(build + 1 + reach, coverage.statuses.size)
+    if is_break(series, i, criteria)
+        and coverage.report_before(build) is some(other)
+        and may_be_pause(other)
+        and coverage.bisect(start, build) is some(probe) {
       probes.push(Probe { ..probe, aim: start })
     }
 
-    if is_break(series, i + 1, criteria) and coverage.bisect(build + 1, end) is some(probe) {
+    if is_break(series, i + 1, criteria)
+        and coverage.report_after(build) is some(other)
+        and may_be_pause(other)
+        and coverage.bisect(build + 1, end) is some(probe) {
       probes.push(Probe { ..probe, aim: end - 1 })
     }
   }

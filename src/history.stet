@@ -1,13 +1,20 @@
 // What the downloaded reports say, boiled down to one time for each subject and build.
-import ./report { Nanoseconds, Report, Subject }
+import ./report { Nanoseconds, Report, Setup, Subject }
 
 // `build` is a position in the build order, and `time` is the median of the build's samples.
 pub data Measurement { build: Size, time: Nanoseconds, sample_count: Size }
 
-// Each subject's series of measurements, oldest build first.
-pub type History { pub readonly series: Map<Subject, List<Measurement>> = Map() }
+pub type History {
+  pub readonly series: Map<Subject, List<Measurement>> = Map(),  // each has its oldest build first
+  builds_by_setup: Map<Setup, Set<Size>> = Map(),
+}
 
 pub fn History.new() -> History { History {} }
+
+// Returns whether this build's report has a sample of any shader on this setup.
+pub fn History.has_run(self, setup: Setup, build: Size) -> Bool {
+  @builds_by_setup.get(setup) is some(builds) and builds.has(build)
+}
 
 // Returns the middle time. Of two it takes the faster, so that one slow sample can't decide it.
 pub fn median(times: [Nanoseconds]) -> Nanoseconds {
@@ -47,6 +54,7 @@ pub fn History.record(edit self, build: Size, report: Report) -> Bool {
     edit series = @series.get_or_insert(subject, [])
     at = series.partition_point(measurement => measurement.build < build)
     series.insert(at, Measurement { build, time: median(samples), sample_count: samples.size })
+    @builds_by_setup.get_or_insert(subject.setup, Set()).add(build)
   }
 
   not pooled.is_empty()

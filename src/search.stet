@@ -3,7 +3,7 @@ import tasks
 import ./coverage { Coverage, Probe }
 import ./examine { Undecided, is_drawn_from }
 import ./history { History, Measurement }
-import ./report { Report, Setup, Subject }
+import ./report { Report, Subject }
 import ./shape { Criteria }
 import ./slowdown { Slowdown, min_builds }
 
@@ -133,12 +133,14 @@ pub fn run<E>(
 // Returns those of the subjects that need more reports, and their probes.
 fn Search.doubts(self, subjects: [Subject]) -> (List<Subject>, List<Probe>) {
   var doubters = List<Subject>(), probes = Set<Probe>()
-  lone_setups = @lone_setups()
   for subject in subjects {
     series = @history.series.get(subject) else panic("each subject came from the history")
     var wanted = examine.examine(series, @coverage, @criteria).probes
-    if wanted.is_empty() and series.size == 1 and lone_setups.has(subject.setup) {
-      wanted = examine.resumption_probes(series, @coverage, @criteria)
+    if wanted.is_empty() {
+      // A report that lacks the whole setup doesn't end a series, since its machine may be idle.
+      wanted = examine.resumption_probes(series, @coverage, @criteria, build => {
+        not @history.has_run(subject.setup, build)
+      })
     }
 
     if not wanted.is_empty() { doubters.push(subject) }
@@ -146,21 +148,6 @@ fn Search.doubts(self, subjects: [Subject]) -> (List<Subject>, List<Probe>) {
   }
 
   (doubters, probes.keys())
-}
-
-// Returns the setups that no shader has been measured on twice. Their machines may seldom run.
-fn Search.lone_setups(self) -> Set<Setup> {
-  var lone = Set<Setup>()
-  for subject, series in @history.series {
-    if series.size == 1 { lone.add(subject.setup) }
-  }
-
-  for subject, series in @history.series {
-    if lone.is_empty() { break }
-    if series.size > 1 { lone.swap_remove(subject.setup) }
-  }
-
-  lone
 }
 
 // Gets a report for each probe, trying its builds in turn until one has results.
