@@ -193,6 +193,11 @@ test "without any servers, the mistake is named" {
       ("--memory night --peek --unfixed", "BUILDS_URL"),
       ("--unfixed=yes", "--unfixed"),
       ("--unfixed --peek", "--peek"),
+      ("--min-rise 20", "BUILDS_URL"),
+      ("--lasting 3 --json", "BUILDS_URL"),
+      ("--from b60 --to b149 --unfixed", "BUILDS_URL"),
+      ("--min-rise 0", "--min-rise"),
+      ("--min-rise", "--min-rise"),
     )
     result = run_command(arguments)
     expect result.exit_code == 2 and result.stdout == "" and result.stderr.contains(named)
@@ -806,5 +811,23 @@ test "the count of those left out has commas" {
     times = List.filled(3, 1000) + List.filled(4, 1300) + List.filled(4, 1000)
     tracks = List.filled_by(1200, i => Track { name: "shader-{i}", times })
     expect is_all_fixed(run_on_all(tracks, "--unfixed --lasting 3"), "1,200")
+  })
+}
+
+// ## Small changes around a rise
+
+fn blames_alone(result: CommandResult, build: Str, arrow: Str) -> Bool {
+  result.exit_code == 1
+    and headings(result.stdout) == ["1 shader slowed at build {build}:"]
+    and result.stdout.contains(" on gpu=A: {arrow}\n")
+}
+
+test "a build isn't charged with an earlier build's rise" {
+  with_servers(() => {
+    expect is_all_clear(run_on(stepping([(40, 1018), (70, 1056)])))
+    expect is_all_clear(run_on(stepping([(40, 1047), (70, 1212)]), "--min-rise 20"))
+
+    result = run_on(stepping([(40, 1018), (70, 1100)]))
+    expect blames_alone(result, "b70", "1018 ns -> 1100 ns (+8.1%)")
   })
 }
