@@ -326,6 +326,83 @@ test "however a shader's time changes, every rise that lasted is blamed" (seed: 
   }
 }
 
+// ## Small changes
+
+fn search_times(times: [Int], criteria: Criteria = defaults) -> Outcome {
+  run(times.size, criteria, build => water(times[build]))
+}
+
+// Each slowdown's last suspect, and the two times on its arrow.
+fn Outcome.arrows(self) -> List<(Int, Int, Int)> {
+  @slowed.map(slowed => {
+    found = slowed.slowdown
+    (Int(found.suspects().last), Int(found.time_before()), Int(found.time_after()))
+  })
+}
+
+fn drawn_criteria(edit rng: random.Rng) -> Criteria {
+  Criteria { min_rise: [3, 5, 5, 20][rng.below(4)], lasting: [8, 23, 23, 40][rng.below(4)] }
+}
+
+// Makes `build` and all after it slower by this many parts in 10,000, rounding up.
+fn slow_down(edit times: List<Int>, build: Int, parts: Int) {
+  for edit time in times[build..] { time = (time * (10_000 + parts)).ceil_div(10_000) }
+}
+
+// Returns a change of either sign that's under `min_rise`, in parts in 10,000.
+fn small_change(edit rng: random.Rng, min_rise: Int) -> Int {
+  (1 + rng.below(100 * min_rise - 2)) * if rng.chance(0.5) { 1 } else { -1 }
+}
+
+test "without noise, rises under the minimum get no build blamed, however they add up" (seed: u32) {
+  var rng = random.new(seed), times = List.filled(200, 1_000_000)
+  criteria = drawn_criteria(edit rng)
+  (first, spread) = (10 + rng.below(80), [4, 10, 100][rng.below(3)])
+  for build in Set.of(List.filled_by(2 + rng.below(6), _ => first + rng.below(spread))) {
+    change = small_change(edit rng, criteria.min_rise)
+    slow_down(edit times, build, if rng.chance(0.7) { change.abs() } else { change })
+  }
+
+  expect search_times(times, criteria).slowed.is_empty()
+}
+
+test "without noise, a creep gets no build blamed, even with a small jump on top" {
+  (creep, culprit) = (each(5, 20, 200, 400), each(90, 101, 115))
+  var times = List.filled(200, 1_000_000)
+  for build in 80..120 {
+    slow_down(edit times, build, if build == culprit { 490 } else { creep })
+  }
+
+  expect search_times(times).slowed.is_empty()
+}
+
+// Returns the times of a shader that gets `parts` in 10,000 slower at `culprit`, and has a few
+// small changes `lasting` or more builds away.
+fn amid_small_changes(
+  edit rng: random.Rng,
+  criteria: Criteria,
+  culprit: Int,
+  parts: Int,
+) -> List<Int> {
+  var times = List.filled(300, 1_000_000)
+  for build in Set.of(List.filled_by(1 + rng.below(10), _ => 1 + rng.below(299))) {
+    if (build - culprit).abs() < criteria.lasting { continue }
+    slow_down(edit times, build, small_change(edit rng, criteria.min_rise))
+  }
+
+  slow_down(edit times, culprit, parts)
+  times
+}
+
+test "an arrow has the times just before and after the jump, whatever came long before" (
+  seed: u32,
+) {
+  var rng = random.new(seed)
+  (criteria, culprit) = (drawn_criteria(edit rng), 50 + rng.below(200))
+  times = amid_small_changes(edit rng, criteria, culprit, 10_000)
+  expect search_times(times, criteria).arrows() == [(culprit, times[culprit - 1], times[culprit])]
+}
+
 // ## What isn't ordinary noise
 
 test "three spikes far from a slowdown don't hide it" {
