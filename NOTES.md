@@ -22,6 +22,7 @@ None.
 11. `--unfixed` changes nothing about which reports are downloaded, or about the range and measurements
     of a slowdown that remains. It leaves out no undecided rise.
 12. One fast measurement is never enough to leave a slowdown out.
+13. Without noise, no build is blamed for a rise that's under `--min-rise`.
 
 ## Other rules
 - Machines are alike only if every property of their setups is, in any order. Their samples are pooled.
@@ -53,6 +54,7 @@ None.
 - A series is taken to have broken off only where three reports in a row lack it. If it's missing from
   the next report a quarter of the time, or the first of those three has no sample from its setup, it
   takes more than `--lasting` builds.
+- Rises that come within a few builds, and reach `--min-rise` only together, are at most undecided.
 - A measured build that fits neither side of a jump stays in the suspect range.
 - Shaders are grouped by their exact range, narrowest range first. Those whose range overlaps just
   one of the groups so far are shown under it as "perhaps", with their own range.

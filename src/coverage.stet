@@ -77,6 +77,11 @@ pub fn Coverage.bisect(self, start: Size, end: Size) -> Probe? {
   Probe { start, end, aim: start + (end - start) / 2 }
 }
 
+// Returns whether no build between these two is left to ask about. Either may be the older.
+pub fn Coverage.are_neighbors(self, one: Size, other: Size) -> Bool {
+  not @statuses[min(one, other)..max(one, other)].has(:unasked)
+}
+
 // Returns the last build before this one that has a report.
 pub fn Coverage.report_before(self, build: Size) -> Size? {
   @statuses[..build].find_last_where(status => status is :reported)

@@ -2,8 +2,11 @@
 import ./coverage { Coverage, Probe }
 import ./flips { Explanation, TwoTimes }
 import ./history { Measurement, median_time }
-import ./levels { Level, estimate_noise, log_time, noise_ceiling, plausible_splits }
+import ./levels {
+  Level, estimate_jitter, estimate_noise, log_step, log_time, noise_ceiling, plausible_splits,
+}
 import ./shape { Criteria, Shape, without_blips }
+import ./sides { Sides }
 import ./slowdown { Slowdown, establish, is_slower, min_builds }
 
 // The most measurements that are weighed on each side of a jump.
@@ -24,8 +27,14 @@ const recovery_checks = 8
 // How many standard errors a jump has to be. It's high, since thousands of series are tried.
 const min_standard_errors = 5.0
 
-// A median's standard error is this many times a mean's.
-const median_error_ratio = 1.25
+// A rise that's within this many standard errors of `min_rise` could be on either side of it.
+const borderline_errors = 2.0
+
+// How many reports on each side of a jump are downloaded to settle a doubt about its size.
+const closer_look_size = 24
+
+// How much a single step may understate a jump, in standard deviations of the noise.
+const step_allowance = 4.0
 
 // A run of slow builds isn't believed if a series' spikes would line up like that more often.
 const max_chance_of_spikes = 0.0001
@@ -79,7 +88,7 @@ pub fn examine(series: [Measurement], coverage: Coverage, criteria: Criteria) ->
 
 // Taking back half of the smallest rise is enough to pass for a fix.
 fn looks_faster(measurement: Measurement, other: Measurement, criteria: Criteria) -> Bool {
-  log_time(other.time) - log_time(measurement.time) >= criteria.log_rise() / 2.0
+  log_step(measurement, other) >= criteria.log_rise() / 2.0
 }
 
 // Slowdowns count first, and then undecided rises that are more than one spike.
@@ -95,8 +104,7 @@ fn judge_series(series: [Measurement], coverage: Coverage, criteria: Criteria) -
   var findings = Findings {}
   if series.size == 1 { return findings }
 
-  // Without a floor, a very steady shader would get a new level for each trifling change.
-  noise_floor = criteria.log_rise() / 6.0
+  noise_floor = criteria.noise_floor()
   measured_noise = estimate_noise(series)
   wanted_size = if measured_noise > noise_floor { noisy_series_size } else { steady_series_size }
   if series.size < wanted_size and widest_gap(series, coverage) is some(probe) {
@@ -108,7 +116,7 @@ fn judge_series(series: [Measurement], coverage: Coverage, criteria: Criteria) -
     series,
     shape,
     detours: shape.detours(criteria),
-    cautious_noise: max(measured_noise * (1.0 + 8.0 / F64(series.size)), noise_floor),
+    cautious_noise: measured_noise * (1.0 + 8.0 / F64(series.size)),
     blip_rate: blip_rate(series, shape),
     coverage,
     criteria,
@@ -278,65 +286,134 @@ fn Examination.judge_change(self, index: Size) -> Verdict {
   split = @shape.levels[index].start
   start = max(@shape.levels[index - 1].start, split - window_size)
   end = min(@shape.levels[index].end, split + window_size)
-  before = @shape.series[start..split]
-  after = @shape.series[split..end]
-  if @is_large(after, before) and @speedup_probe(index) is some(probe) { return :needs(probe) }
-  if not @deserves_a_look(before, after) { return :no_slowdown }
+  sides = @sides(start, split, end)
+  noise = @noise_near(@shape.series[split].build)
+  if @is_speedup(sides) and @speedup_probe(index) is some(probe) { return :needs(probe) }
+  if not @deserves_a_look(sides) { return :no_slowdown }
   if @duration_probe(index) is some(probe) { return :needs(probe) }
-  if not stands_out(before, after, @noise_near(split)) or @may_be_spikes(before, after) {
+  if not @stands_out(sides, noise) or @may_be_spikes(sides) {
     return @strengthen(start, split, end)
   }
 
-  (first_split, last_split) = plausible_splits(
-    @shape.series[start..end],
-    before.size,
-    median_time(before),
-    median_time(after),
-    @shape.noise,
-  )
+  times = TwoTimes { fast: median_time(sides.before), slow: median_time(sides.after) }
+  (first_split, last_split) =
+    plausible_splits(@shape.series[start..end], split - start, times.fast, times.slow, @shape.noise)
   fast = @shape.series[start..start + first_split]
   slow = @shape.series[start + last_split..end]
   if @narrowing_probe(fast, slow) is some(probe) { return :needs(probe) }
+  if min(fast.size, slow.size) < min_builds { return @strengthen(start, split, end) }
+
+  near = @near(@steady(Sides { before: fast, after: slow }, noise))
+  if @objection(near, noise) is some(verdict) { return verdict }
   if @recovery_probe(slow[0].build) is some(probe) { return :needs(probe) }
 
-  match @explain_rise(index, TwoTimes { fast: median_time(before), slow: median_time(after) }) {
+  match @explain_rise(index, times) {
     :flips => return @strengthen(start, split, end)
     :likely_jump => if @strengthen(start, split, end) is :needs(probe) { return :needs(probe) }
     :jump => {}
   }
 
-  :slowed(establish(fast, slow, @criteria.min_rise) else return @strengthen(start, split, end))
+  found = establish(near.before, near.after, @criteria.min_rise)
+  :slowed(found else return @strengthen(start, split, end))
+}
+
+fn Examination.sides(self, start: Size, split: Size, end: Size) -> Sides {
+  Sides { before: @shape.series[start..split], after: @shape.series[split..end] }
+}
+
+// Levels are fitted with at least the floor's noise. With less than that, they may hide changes.
+fn Examination.steady(self, sides: Sides, noise: F64) -> Sides {
+  claim result.is_drawn_from(sides)
+
+  if noise < @shape.noise { sides.steady(noise, @coverage) } else { sides }
+}
+
+fn Examination.near(self, sides: Sides) -> Sides {
+  claim result.is_drawn_from(sides)
+
+  sides.near(@criteria.lasting, @coverage)
+}
+
+fn Examination.is_speedup(self, sides: Sides) -> Bool {
+  is_slower(median_time(sides.before), median_time(sides.after), @criteria.min_rise)
 }
 
 // One or two measurements can understate a rise, so half the minimum is enough to ask for more.
-fn Examination.deserves_a_look(self, before: [Measurement], after: [Measurement]) -> Bool {
-  if min(before.size, after.size) >= min_builds { return @is_large(before, after) }
-  log_rise(before, after) >= @criteria.log_rise() / 2.0
+fn Examination.deserves_a_look(self, sides: Sides) -> Bool {
+  if sides.has_enough_builds() { return sides.is_large(@criteria.min_rise) }
+  sides.log_rise() >= @criteria.log_rise() / 2.0
 }
 
-fn Examination.is_large(self, before: [Measurement], after: [Measurement]) -> Bool {
-  is_slower(median_time(after), median_time(before), @criteria.min_rise)
+// Weighs a rise that's been narrowed by the builds next to it. Returns none if they bear it out.
+fn Examination.objection(self, near: Sides, noise: F64) -> Verdict? {
+  claim result is not some(:slowed(_))
+  claim if result is some(:undecided(rise)) {
+    rise.before == near.before and rise.after == near.after
+  }
+
+  is_large = near.is_large(@criteria.min_rise)
+  is_in_doubt = @is_borderline(near, noise) or (is_large and not @has_large_step(near, 0.0))
+  if is_in_doubt and @closer_look(near) is some(probe) { return :needs(probe) }
+  if not is_large { return :no_slowdown }
+
+  if is_in_doubt {
+    jitter = estimate_jitter(@around(near.after[0].build), @coverage)
+    if not @has_large_step(near, step_allowance * jitter) {
+      return :undecided(Undecided { before: copy near.before, after: copy near.after })
+    }
+  }
+
+  none
+}
+
+fn Examination.is_borderline(self, sides: Sides, noise: F64) -> Bool {
+  (sides.log_rise() - @criteria.log_rise()).abs() < borderline_errors * sides.error(noise)
+}
+
+// Several small rises in a row can add up to a large one. So one of the suspects has to be slower
+// than the measurement before it by `min_rise`, or to fall short of that by less than `allowance`.
+fn Examination.has_large_step(self, sides: Sides, allowance: F64) -> Bool {
+  (last_fast, first_slow) = (sides.before[sides.before.size - 1], sides.after[0])
+  span = @series[@position(last_fast.build)..@position(first_slow.build + 1)]
+  any i in 1..span.size {
+    is_slower(span[i].time, span[i - 1].time, @criteria.min_rise)
+      or @criteria.log_rise() - log_step(span[i - 1], span[i]) < allowance
+  }
+}
+
+// Asks for the nearest unasked build, on the side that has fewer measurements if it can.
+fn Examination.closer_look(self, sides: Sides) -> Probe? {
+  earlier = @coverage.fill_before(sides.before[sides.before.size - 1].build, closer_look_size)
+  later = @coverage.fill_after(sides.after[0].build, closer_look_size)
+  if sides.before.size < sides.after.size { earlier else later } else { later else earlier }
 }
 
 // A shader may have grown noisier than it was for most of its series. Much of that noise is then
 // taken for blips, so they're counted here.
-fn Examination.noise_near(self, split: Size) -> F64 {
-  middle = @series.partition_point(other => other.build < @shape.series[split].build)
-  nearby = @series[max(middle - window_size, 0)..min(middle + window_size, @series.size)]
-  max(@cautious_noise, estimate_noise(nearby))
+fn Examination.noise_near(self, build: Size) -> F64 {
+  max(@cautious_noise, estimate_noise(@around(build)))
 }
 
-fn stands_out(before: [Measurement], after: [Measurement], noise: F64) -> Bool {
-  spread = (1.0 / F64(before.size) + 1.0 / F64(after.size)).sqrt()
-  standard_error = median_error_ratio * noise * spread
-  min(before.size, after.size) >= min_builds
-    and cautious_rise(before, after) >= min_standard_errors * standard_error
+// Returns the measurements on both sides of a build, with their blips.
+fn Examination.around(self, build: Size) -> [Measurement] {
+  middle = @position(build)
+  @series[max(middle - window_size, 0)..min(middle + window_size, @series.size)]
+}
+
+// Returns how many of the whole series' measurements come before a build.
+fn Examination.position(self, build: Size) -> Size {
+  @series.partition_point(other => other.build < build)
+}
+
+fn Examination.stands_out(self, sides: Sides, noise: F64) -> Bool {
+  error = sides.error(max(noise, @criteria.noise_floor()))
+  sides.has_enough_builds() and cautious_rise(sides) >= min_standard_errors * error
 }
 
 // The run of slow builds doesn't end with `after`, if whatever follows is slow too.
-fn Examination.may_be_spikes(self, before: [Measurement], after: [Measurement]) -> Bool {
-  baseline = median_time(before)
-  rest = @series[@series.partition_point(other => other.build <= after[after.size - 1].build)..]
+fn Examination.may_be_spikes(self, sides: Sides) -> Bool {
+  (baseline, after) = (median_time(sides.before), sides.after)
+  rest = @series[@position(after[after.size - 1].build + 1)..]
   still_slow =
     rest.find_where(later => not is_slower(later.time, baseline, @criteria.min_rise)) else rest.size
   @blip_rate.pow(F64(after.size + still_slow)) > max_chance_of_spikes
@@ -350,20 +427,16 @@ fn Examination.explain_rise(self, index: Size, times: TwoTimes) -> Explanation {
 // Returns where one of the shape's levels is in the whole series.
 fn Examination.with_blips(self, level: Level) -> Level {
   Level {
-    start: @series.partition_point(other => other.build < @shape.series[level.start].build),
-    end: @series.partition_point(other => other.build <= @shape.series[level.end - 1].build),
+    start: @position(@shape.series[level.start].build),
+    end: @position(@shape.series[level.end - 1].build + 1),
   }
-}
-
-fn log_rise(before: [Measurement], after: [Measurement]) -> F64 {
-  log_time(median_time(after)) - log_time(median_time(before))
 }
 
 // A median is the faster of two middle times, which would flatter a rise from a few earlier builds.
 // This starts from the slower.
-fn cautious_rise(before: [Measurement], after: [Measurement]) -> F64 {
-  times = before.map(measurement => measurement.time).sorted()
-  log_time(median_time(after)) - log_time(times[times.size / 2])
+fn cautious_rise(sides: Sides) -> F64 {
+  times = sides.before.map(measurement => measurement.time).sorted()
+  log_time(median_time(sides.after)) - log_time(times[times.size / 2])
 }
 
 // A peak or a dip that isn't yet known to have lasted needs a closer look at its ends, if it
@@ -402,7 +475,7 @@ fn Examination.strengthen(self, start: Size, split: Size, end: Size) -> Verdict 
     if to - from < min_builds { break }
   }
 
-  if not @is_large(before, after) { return :no_slowdown }
+  if not @sides(start, split, end).is_large(@criteria.min_rise) { return :no_slowdown }
 
   // If the last fast time was a stray, the rise began earlier, and has more builds to show it.
   if neighbor_probe(before.last_items(2), after[..1], @coverage) is some(probe) {

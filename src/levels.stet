@@ -2,6 +2,7 @@
 //
 // All of this works on logarithms of times, where a change of 10% is the same size for every
 // shader.
+import ./coverage { Coverage }
 import ./history { Measurement }
 import ./report { Nanoseconds }
 
@@ -23,13 +24,16 @@ pub fn Level.size(self) -> Size { @end - @start }
 
 pub fn log_time(time: Nanoseconds) -> F64 { F64(time).ln() }
 
+pub fn log_step(from: Measurement, to: Measurement) -> F64 {
+  log_time(to.time) - log_time(from.time)
+}
+
 // Returns the standard deviation of ordinary noise. It goes by the steps between neighbors, leaving
 // out the largest quarter, so that a few jumps and spikes don't pass for noise.
 pub fn estimate_noise(series: [Measurement]) -> F64 {
   require series.size >= 2
 
-  steps = sorted_steps(series)
-  steps[(steps.size - 1) * 3 / 4] / normal_upper_quartile
+  upper_quartile(step_sizes(series)) / normal_upper_quartile
 }
 
 // Returns the most noise that the smaller half of the steps can account for. If the estimate is
@@ -37,17 +41,40 @@ pub fn estimate_noise(series: [Measurement]) -> F64 {
 pub fn noise_ceiling(series: [Measurement]) -> F64 {
   require series.size >= 2
 
-  steps = sorted_steps(series)
-  2.0 * steps[(steps.size - 1) / 2] / normal_median
+  2.0 * middle(step_sizes(series)) / normal_median
 }
 
-fn sorted_steps(series: [Measurement]) -> List<F64> {
-  var steps = List.filled_by(
-    series.size - 1,
-    i => (log_time(series[i + 1].time) - log_time(series[i].time)).abs(),
-  )
-  steps.sort_by(step => step)
+// Returns the standard deviation of the noise from one build to the next, apart from any creep.
+// It's zero if most of those steps are alike, so it errs on the low side. Two must be neighbors.
+pub fn estimate_jitter(series: [Measurement], coverage: Coverage) -> F64 {
+  steps = neighbor_steps(series, coverage)
+  usual = middle(steps)
+  middle(steps.map(step => (step - usual).abs())) / normal_median
+}
+
+fn neighbor_steps(series: [Measurement], coverage: Coverage) -> List<F64> {
+  var steps = List<F64>()
+  for i in 1..series.size {
+    if coverage.are_neighbors(series[i - 1].build, series[i].build) {
+      steps.push(log_step(series[i - 1], series[i]))
+    }
+  }
+
   steps
+}
+
+fn step_sizes(series: [Measurement]) -> List<F64> {
+  List.filled_by(series.size - 1, i => log_step(series[i], series[i + 1]).abs())
+}
+
+fn middle(take values: List<F64>) -> F64 {
+  values.sort_by(value => value)
+  values[(values.size - 1) / 2]
+}
+
+fn upper_quartile(take values: List<F64>) -> F64 {
+  values.sort_by(value => value)
+  values[(values.size - 1) * 3 / 4]
 }
 
 // Returns the levels that fit best by least squares, when each change has a cost. This is the

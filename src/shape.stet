@@ -11,6 +11,9 @@ pub type BuildCount = Int where min_builds <= it <= 1_000_000
 // Returns `min_rise` as a difference between logarithms of times.
 pub fn Criteria.log_rise(self) -> F64 { (1.0 + F64(@min_rise) / 100.0).ln() }
 
+// Without a floor, a very steady shader would get a new level for each trifling change.
+pub fn Criteria.noise_floor(self) -> F64 { @log_rise() / 6.0 }
+
 pub data Shape { series: List<Measurement>, levels: List<Level>, noise: F64 }
 
 pub fn without_blips(

@@ -1,0 +1,76 @@
+// The measurements on the two sides of a change, and which of them say how large it was.
+//
+// A level takes in small changes, so its median may be a time that the shader had long since left.
+import ./coverage { Coverage }
+import ./history { Measurement, median_time }
+import ./levels { find_levels, log_time }
+import ./slowdown { Percent, is_slower, min_builds }
+
+// A median's standard error is this many times a mean's.
+const median_error_ratio = 1.25
+
+// Levels can't be fitted with no noise at all, so this stands in for none.
+const least_noise = 1e-6
+
+// Each side has its oldest build first.
+pub data Sides { before: [Measurement], after: [Measurement] }
+
+pub fn Sides.has_enough_builds(self) -> Bool { min(@before.size, @after.size) >= min_builds }
+
+pub fn Sides.log_rise(self) -> F64 {
+  log_time(median_time(@after)) - log_time(median_time(@before))
+}
+
+pub fn Sides.is_large(self, min_rise: Percent) -> Bool {
+  is_slower(median_time(@after), median_time(@before), min_rise)
+}
+
+// Returns the standard error of `log_rise`.
+pub fn Sides.error(self, noise: F64) -> F64 {
+  median_error_ratio * noise * (1.0 / F64(@before.size) + 1.0 / F64(@after.size)).sqrt()
+}
+
+pub spec fn Sides.is_drawn_from(self, other: Sides) -> Bool {
+  (every earlier in @before { other.before.has(earlier) })
+    and (every later in @after { other.after.has(later) })
+}
+
+// Cuts each side short at any further change, however small, that this much noise can't explain.
+// It keeps the nearest three even so, once there's no build left to ask about between them.
+pub fn Sides.steady(self, noise: F64, coverage: Coverage) -> Sides {
+  claim result.is_drawn_from(self)
+
+  @nearest(outward => {
+    steady = find_levels(outward, max(noise, least_noise))[0].size()
+    max(steady, unbroken_count(outward.first_items(min_builds), coverage))
+  })
+}
+
+// Cuts each side short after `lasting` builds, or later if no build has been passed over so far.
+pub fn Sides.near(self, lasting: Size, coverage: Coverage) -> Sides {
+  claim result.is_drawn_from(self)
+
+  @nearest(outward => {
+    near = outward.count(other => (other.build - outward[0].build).abs() < lasting)
+    max(near, unbroken_count(outward, coverage))
+  })
+}
+
+// `count` is given each side, starting from the change, and says how much of it to keep.
+fn Sides.nearest(self, count: fn([Measurement]) -> Size) -> Sides {
+  claim result.is_drawn_from(self)
+
+  Sides {
+    before: @before.last_items(count(@before.reversed())),
+    after: @after.first_items(count(@after)),
+  }
+}
+
+// Returns how many measurements come before the first gap that has an unasked build.
+fn unbroken_count(outward: [Measurement], coverage: Coverage) -> Size {
+  for i in 1..outward.size {
+    if not coverage.are_neighbors(outward[i - 1].build, outward[i].build) { return i }
+  }
+
+  outward.size
+}

@@ -1,0 +1,30 @@
+import ./samples { coverage_of, series_of }
+
+fn Sides.builds(self) -> List<Size> { (@before + @after).map(measurement => measurement.build) }
+
+// The change is before the first time of 2000 or more. Builds with a time of 0 are unasked.
+fn builds_kept(times: [Int], cut: fn(Sides, Coverage) -> List<Size>) -> List<Size> {
+  series = series_of(times)
+  split = series.partition_point(measurement => measurement.time < 2000)
+  unasked = List.filled_by(times.size, build => build).filter(build => times[build] == 0)
+  cut(Sides { before: series[..split], after: series[split..] }, coverage_of(times, unasked))
+}
+
+fn steady_builds(times: [Int], noise: F64) -> List<Size> {
+  builds_kept(times, (sides, coverage) => sides.steady(noise, coverage).builds())
+}
+
+test steady_builds {
+  [999, 1000, 1000, 1000, 2000, 2000, 2000, 2001], 0.0  => [1, 2, 3, 4, 5, 6]
+  [999, 1000, 1000, 1000, 2000, 2000, 2000, 2001], 0.01 => [0, 1, 2, 3, 4, 5, 6, 7]
+  [997, 998, 999, 1000, 2000, 2001, 0, 2003], 0.0       => [1, 2, 3, 4, 5]
+}
+
+fn near_builds(times: [Int]) -> List<Size> {
+  builds_kept(times, (sides, coverage) => sides.near(3, coverage).builds())
+}
+
+test near_builds {
+  [1000, 1000, 0, 1000, 2000, 0, 0, 2000]       => [1, 3, 4]
+  [1000, 2000, 2000, 2000, 2000, 2000, 0, 2000] => [0, 1, 2, 3, 4, 5]
+}
