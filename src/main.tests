@@ -831,3 +831,25 @@ test "a build isn't charged with an earlier build's rise" {
     expect blames_alone(result, "b70", "1018 ns -> 1100 ns (+8.1%)")
   })
 }
+
+test "a small speedup elsewhere doesn't hide a slowdown" {
+  with_servers(() => {
+    (steps, build, arrow): (List<(Int, Int)>, Str, Str) = each(
+      ([(60, 980), (120, 1045)], "b120", "980 ns -> 1045 ns (+6.6%)"),
+      ([(60, 980), (120, 1029)], "b120", "980 ns -> 1029 ns (+5.0%)"),
+      ([(100, 1070), (150, 1045)], "b100", "1000 ns -> 1070 ns (+7.0%)"),
+    )
+    expect blames_alone(run_on(stepping(steps)), build, arrow)
+    expect is_all_clear(run_on(stepping([(60, 980), (120, 1028)])))
+  })
+}
+
+test "nor does a shader that gets a little faster in every build" {
+  with_servers(() => {
+    (fall, culprit, rise) = each((3, 100, 700), (5, 120, 950))
+    result =
+      run_on(List.filled_by(200, i => 10_000 - fall * i + if i < culprit { 0 } else { rise }))
+    expect result.exit_code == 1
+    expect headings(result.stdout) == ["1 shader slowed at build b{culprit}:"]
+  })
+}
