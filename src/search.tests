@@ -403,6 +403,53 @@ test "an arrow has the times just before and after the jump, whatever came long 
   expect search_times(times, criteria).arrows() == [(culprit, times[culprit - 1], times[culprit])]
 }
 
+test "a slowdown is found, whatever small changes come long before or after it" (seed: u32) {
+  var rng = random.new(seed)
+  (criteria, culprit) = (drawn_criteria(edit rng), 50 + rng.below(200))
+  parts = 100 * criteria.min_rise + if rng.chance(0.3) { 0 } else { rng.below(300) }
+  times = amid_small_changes(edit rng, criteria, culprit, parts)
+  expect search_times(times, criteria).arrows() == [(culprit, times[culprit - 1], times[culprit])]
+}
+
+// The times of a shader that changes by `factor` in every build, and by `jump` too at `culprit`.
+fn drifting(build_count: Size, factor: F64, culprit: Int = 0, jump: F64 = 1.0) -> List<Int> {
+  List.filled_by(build_count, build => {
+    time = 100_000.0 * factor.powi(build) * if build < culprit { 1.0 } else { jump }
+    time.round().to_int() else panic("the time is finite")
+  })
+}
+
+// Each jump leaves the shader at least 5% slower for 23 builds.
+test "a slowdown is found wherever it is in a steady fall" {
+  (factor, jump) = each((0.9997, 1.06), (0.999, 1.08), (0.998, 1.11), (0.997, 1.15))
+  culprit = each(92..115)
+  expect search_times(drifting(200, factor, culprit, jump)).ranges() == [(culprit, culprit)]
+}
+
+fn Outcome.suspects(self, build: Int) -> Bool {
+  @ranges().any(((first, last)) => first <= build <= last)
+}
+
+// Returns for how many of 100 noisy copies of these times a search's outcome `is_counted`.
+fn count_in_noise(times: [Int], noise: F64, is_counted: fn(Outcome) -> Bool) -> Int {
+  var rng = random.new(1), count = 0
+  for _ in 0..100 {
+    if is_counted(search_times(times.map(time => jittered(edit rng, time, noise)))) { count += 1 }
+  }
+
+  count
+}
+
+test "in noise, a slowdown amid speedups is found at least 95 times in 100" {
+  set_time_limit(120s)
+  (times, noise) = each(
+    (List.filled_by(200, i => 10_000 - 3 * i + if i < 100 { 0 } else { 700 }), 0.005),
+    (drifting(200, 0.999, 100, 1.09), 0.005),
+    (List.filled(60, 10_000) + List.filled(40, 9800) + List.filled(100, 10_450), 0.01),
+  )
+  expect count_in_noise(times, noise, outcome => outcome.suspects(100)) >= 95
+}
+
 // ## What isn't ordinary noise
 
 test "three spikes far from a slowdown don't hide it" {
