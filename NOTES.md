@@ -8,8 +8,9 @@ None.
 2. One slow sample alone never establishes a slowdown, and nor does one slow build.
 3. A single build is blamed only when both it and the build just before it were measured, for that
    shader on that setup.
-4. A clear, lasting slowdown is found, and the build that caused it is in the range that's reported.
-   Only `--unfixed` leaves one out, and only if it has been fixed.
+4. A clear, lasting slowdown is found, whatever small changes the shader has long before or after it,
+   and the build that caused it is in the range that's reported. Only `--unfixed` leaves one out, and
+   only if it has been fixed.
 5. No report is downloaded twice, and beyond a first survey, only where there's doubt. A steady
    shader's 1,000 builds take at most 50 downloads.
 6. A server's failure is never taken for a build without results, or for "nothing slowed down".
@@ -46,7 +47,7 @@ None.
   A speedup is over once the shader is back within `--min-rise`, or twice its noise, of where it was,
   so a rise that takes back only part of one is a slowdown.
   One or two slow builds at the start of a series may be a spike, so what follows them isn't
-  taken for a speedup.
+  taken for a speedup. Nor is getting a little faster in every build.
 - Flipping between two times is noise. If a series flips twice or more between the times on a rise's two
   sides, and luck could have lined its builds up like that, the rise is undecided. A flip holds for one
   or two measurements. One flip is only a stray time, and by rule 4 doesn't count, even in a short series.

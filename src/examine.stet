@@ -1,9 +1,11 @@
 // Decides what one series shows, and which further reports would settle its doubts.
 import ./coverage { Coverage, Probe }
+import ./drift { estimate_drift }
 import ./flips { Explanation, TwoTimes }
 import ./history { Measurement, median_time }
 import ./levels {
-  Level, estimate_jitter, estimate_noise, log_step, log_time, noise_ceiling, plausible_splits,
+  Level, estimate_jitter, estimate_noise, log_step, log_time, noise_ceiling, noise_without_drift,
+  seems_noiseless, plausible_splits, with_caution,
 }
 import ./shape { Criteria, Shape, without_blips }
 import ./sides { Sides }
@@ -29,6 +31,12 @@ const min_standard_errors = 5.0
 
 // A rise that's within this many standard errors of `min_rise` could be on either side of it.
 const borderline_errors = 2.0
+
+// A borderline rise is looked into if it's this many standard errors, and so is hardly just noise.
+const likely_errors = 3.5
+
+// A step between two measurements is unusual if it's this many standard deviations of such steps.
+const unusual_step = 4.5
 
 // How many reports on each side of a jump are downloaded to settle a doubt about its size.
 const closer_look_size = 24
@@ -105,18 +113,19 @@ fn judge_series(series: [Measurement], coverage: Coverage, criteria: Criteria) -
   if series.size == 1 { return findings }
 
   noise_floor = criteria.noise_floor()
-  measured_noise = estimate_noise(series)
-  wanted_size = if measured_noise > noise_floor { noisy_series_size } else { steady_series_size }
+  is_noisy = estimate_noise(series) > noise_floor
+  wanted_size = if is_noisy { noisy_series_size } else { steady_series_size }
   if series.size < wanted_size and widest_gap(series, coverage) is some(probe) {
     findings.probes.push(probe)
   }
 
+  measured_noise = noise_without_drift(series, coverage, criteria.log_rise())
   shape = fit_shape(series, max(measured_noise, noise_floor), noise_floor, coverage, criteria)
   examination = Examination {
     series,
     shape,
     detours: shape.detours(criteria),
-    cautious_noise: measured_noise * (1.0 + 8.0 / F64(series.size)),
+    cautious_noise: with_caution(measured_noise, series.size),
     blip_rate: blip_rate(series, shape),
     coverage,
     criteria,
@@ -129,6 +138,10 @@ fn judge_series(series: [Measurement], coverage: Coverage, criteria: Criteria) -
       :undecided(rise) => findings.undecided.push(rise)
       :needs(probe) => findings.probes.push(probe)
     }
+  }
+
+  if findings.probes.is_empty() and examination.step_probe() is some(probe) {
+    findings.probes.push(probe)
   }
 
   findings
@@ -276,6 +289,30 @@ fn closing_probe(series: [Measurement], coverage: Coverage, criteria: Criteria) 
   Probe { ..probe, aim: probe.end - 1 }
 }
 
+// Small changes and drift can keep a jump from getting a level of its own while the series is
+// sparse. So a step between two measurements is narrowed too, if it's unusual and may be large
+// enough. It's one at a time, since the builds there may show that such steps are only noise.
+fn Examination.step_probe(self) -> Probe? {
+  series = @shape.series[..]
+  if series.size < 2 { return none }
+
+  drift = estimate_drift(series)
+  is_exact = @shape.noise <= @criteria.log_rise() and seems_noiseless(@series, @coverage)
+  scatter = if is_exact { 0.0 } else { min(drift.scatter, 2.0.sqrt() * @cautious_noise) }
+  for i in 1..series.size {
+    rise = drift.possible_rise(series[i - 1], series[i])
+    may_be_large = is_slower(series[i].time, series[i - 1].time, @criteria.min_rise)
+      or rise + borderline_errors * scatter >= @criteria.log_rise()
+    if may_be_large
+        and rise >= unusual_step * scatter
+        and @narrowing_probe(series[..i], series[i..]) is some(probe) {
+      return probe
+    }
+  }
+
+  none
+}
+
 // Judges the change into the level at `index`. Narrowing costs the most downloads, so it waits
 // until the rise is known to be lasting and more than noise.
 fn Examination.judge_change(self, index: Size) -> Verdict {
@@ -284,12 +321,13 @@ fn Examination.judge_change(self, index: Size) -> Verdict {
   claim if result is :slowed(found) { found.has_three_slow_builds(@criteria.min_rise) }
 
   split = @shape.levels[index].start
-  start = max(@shape.levels[index - 1].start, split - window_size)
-  end = min(@shape.levels[index].end, split + window_size)
-  sides = @sides(start, split, end)
+  window_start = max(@shape.levels[index - 1].start, split - window_size)
+  window_end = min(@shape.levels[index].end, split + window_size)
   noise = @noise_near(@shape.series[split].build)
+  sides = @steady(@sides(window_start, split, window_end), noise)
+  (start, end) = (split - sides.before.size, split + sides.after.size)
   if @is_speedup(sides) and @speedup_probe(index) is some(probe) { return :needs(probe) }
-  if not @deserves_a_look(sides) { return :no_slowdown }
+  if not @deserves_a_look(sides, noise) { return :no_slowdown }
   if @duration_probe(index) is some(probe) { return :needs(probe) }
   if not @stands_out(sides, noise) or @may_be_spikes(sides) {
     return @strengthen(start, split, end)
@@ -303,13 +341,15 @@ fn Examination.judge_change(self, index: Size) -> Verdict {
   if @narrowing_probe(fast, slow) is some(probe) { return :needs(probe) }
   if min(fast.size, slow.size) < min_builds { return @strengthen(start, split, end) }
 
-  near = @near(@steady(Sides { before: fast, after: slow }, noise))
+  near = @near(Sides { before: fast, after: slow })
   if @objection(near, noise) is some(verdict) { return verdict }
   if @recovery_probe(slow[0].build) is some(probe) { return :needs(probe) }
 
   match @explain_rise(index, times) {
-    :flips => return @strengthen(start, split, end)
-    :likely_jump => if @strengthen(start, split, end) is :needs(probe) { return :needs(probe) }
+    :flips => return @strengthen(window_start, split, window_end)
+    :likely_jump => if @strengthen(window_start, split, window_end) is :needs(probe) {
+      return :needs(probe)
+    }
     :jump => {}
   }
 
@@ -339,9 +379,17 @@ fn Examination.is_speedup(self, sides: Sides) -> Bool {
 }
 
 // One or two measurements can understate a rise, so half the minimum is enough to ask for more.
-fn Examination.deserves_a_look(self, sides: Sides) -> Bool {
-  if sides.has_enough_builds() { return sides.is_large(@criteria.min_rise) }
-  sides.log_rise() >= @criteria.log_rise() / 2.0
+// So can the medians of long sides, since noise hides the small changes in them.
+fn Examination.deserves_a_look(self, sides: Sides, noise: F64) -> Bool {
+  half = @criteria.log_rise() / 2.0
+  if not sides.has_enough_builds() { return sides.log_rise() >= half }
+  if sides.is_large(@criteria.min_rise) { return true }
+
+  near = @near(sides)
+  near.log_rise() >= half
+    and (near.is_large(@criteria.min_rise) or @is_borderline(near, noise))
+    and (near.log_rise() >= likely_errors * near.error(noise)
+      or sides.log_rise() >= likely_errors * sides.error(noise))
 }
 
 // Weighs a rise that's been narrowed by the builds next to it. Returns none if they bear it out.
@@ -391,7 +439,7 @@ fn Examination.closer_look(self, sides: Sides) -> Probe? {
 // A shader may have grown noisier than it was for most of its series. Much of that noise is then
 // taken for blips, so they're counted here.
 fn Examination.noise_near(self, build: Size) -> F64 {
-  max(@cautious_noise, estimate_noise(@around(build)))
+  max(@cautious_noise, noise_without_drift(@around(build), @coverage, @criteria.log_rise()))
 }
 
 // Returns the measurements on both sides of a build, with their blips.

@@ -17,6 +17,9 @@ const implausible_cost = 9.0
 const normal_median = 0.954
 const normal_upper_quartile = 1.627
 
+// Nothing can be fitted with no noise at all, so this stands in for none.
+pub const least_noise = 1e-6
+
 // A run of measurements that differ only by noise, as positions in their series.
 pub data Level { start: Size, end: Size } where start < end
 
@@ -44,6 +47,32 @@ pub fn noise_ceiling(series: [Measurement]) -> F64 {
   2.0 * middle(step_sizes(series)) / normal_median
 }
 
+// Allows for an estimate of the noise that's from only `count` values.
+pub fn with_caution(noise: F64, count: Size) -> F64 { noise * (1.0 + 8.0 / F64(count)) }
+
+// Measurements that are far apart also differ by every small change between them. So this returns
+// the estimate of the noise, or the most that neighboring builds allow for if that's less. An
+// estimate above `small_change` stands, since it may be of flips that hold for a few builds.
+pub fn noise_without_drift(series: [Measurement], coverage: Coverage, small_change: F64) -> F64 {
+  require series.size >= 2
+
+  overall = estimate_noise(series)
+  if overall > small_change { return overall }
+
+  sizes = neighbor_steps(series, coverage).map(step => step.abs()).sorted_by(size => size)
+  if sizes.size < 3 { return overall }
+
+  // The quartile of just three steps would too often be small by luck, so it's their largest.
+  quartile = sizes[max((sizes.size - 1) * 3 / 4, 2)]
+  min(overall, with_caution(quartile / normal_upper_quartile, sizes.size))
+}
+
+// Returns whether neighboring builds nearly always take exactly the same time.
+pub fn seems_noiseless(series: [Measurement], coverage: Coverage) -> Bool {
+  sizes = neighbor_steps(series, coverage).map(step => step.abs())
+  not sizes.is_empty() and upper_quartile(sizes) == 0.0
+}
+
 // Returns the standard deviation of the noise from one build to the next, apart from any creep.
 // It's zero if most of those steps are alike, so it errs on the low side. Two must be neighbors.
 pub fn estimate_jitter(series: [Measurement], coverage: Coverage) -> F64 {
@@ -67,12 +96,12 @@ fn step_sizes(series: [Measurement]) -> List<F64> {
   List.filled_by(series.size - 1, i => log_step(series[i], series[i + 1]).abs())
 }
 
-fn middle(take values: List<F64>) -> F64 {
+pub fn middle(take values: List<F64>) -> F64 {
   values.sort_by(value => value)
   values[(values.size - 1) / 2]
 }
 
-fn upper_quartile(take values: List<F64>) -> F64 {
+pub fn upper_quartile(take values: List<F64>) -> F64 {
   values.sort_by(value => value)
   values[(values.size - 1) * 3 / 4]
 }

@@ -1,5 +1,6 @@
 // A series with its blips taken out: the spikes and dips that are known not to have lasted.
 import ./coverage { Coverage }
+import ./drift { fit_lines }
 import ./history { Measurement, median_time }
 import ./levels { Level, find_levels, log_time }
 import ./slowdown { Percent, min_builds }
@@ -101,9 +102,20 @@ fn Shape.is_undone(self, index: Size, later: Size, criteria: Criteria) -> Bool {
   if rise > 0.0 { return net_rise < rise / 2.0 }
 
   // One or two slow builds at the start may be a spike, and so don't make a dip of what follows.
-  net_rise > max(rise, -tolerance) and @levels[index].start >= min_builds
+  net_rise > max(rise, -tolerance)
+    and @levels[index].start >= min_builds
+    and not @is_gradual_fall(index)
 }
 
-fn Shape.height(self, index: Size) -> F64 {
-  log_time(median_time(@series[@levels[index].start..@levels[index].end]))
+// A steady fall is fitted with one level after another, but none of them is a speedup that could
+// end.
+fn Shape.is_gradual_fall(self, index: Size) -> Bool {
+  (earlier, later) = (@measurements(index - 1), @measurements(index))
+  earlier.size + later.size >= 3 and fit_lines(earlier, later, @noise).is_gradual_fall()
 }
+
+fn Shape.measurements(self, index: Size) -> [Measurement] {
+  @series[@levels[index].start..@levels[index].end]
+}
+
+fn Shape.height(self, index: Size) -> F64 { log_time(median_time(@measurements(index))) }

@@ -3,14 +3,11 @@
 // A level takes in small changes, so its median may be a time that the shader had long since left.
 import ./coverage { Coverage }
 import ./history { Measurement, median_time }
-import ./levels { find_levels, log_time }
+import ./levels { find_levels, least_noise, log_time }
 import ./slowdown { Percent, is_slower, min_builds }
 
 // A median's standard error is this many times a mean's.
 const median_error_ratio = 1.25
-
-// Levels can't be fitted with no noise at all, so this stands in for none.
-const least_noise = 1e-6
 
 // Each side has its oldest build first.
 pub data Sides { before: [Measurement], after: [Measurement] }

@@ -1,0 +1,71 @@
+// Tells a jump from drift, where a shader gets a little faster or slower in every build.
+import ./history { Measurement }
+import ./levels { least_noise, log_step, log_time, middle, upper_quartile }
+
+// The upper quartile of a normal sample's distance from its mean, in standard deviations.
+const normal_upper_quartile = 1.150
+
+// How many standard errors of slope are a sign of drift.
+const min_slope_errors = 2.0
+
+// How many standard errors a jump has to be, beyond the drift. It's high, since a long drift offers
+// hundreds of builds at which noise could look like one.
+const min_jump_errors = 4.5
+
+// A series' usual change per build, and the standard deviation of its steps about that.
+pub data Drift { per_build: F64, scatter: F64 }
+
+pub fn estimate_drift(series: [Measurement]) -> Drift {
+  require series.size >= 2
+
+  per_build = middle(List.filled_by(series.size - 1, i => {
+    log_step(series[i], series[i + 1]) / F64(series[i + 1].build - series[i].build)
+  }))
+
+  misses = List.filled_by(series.size - 1, i => excess(series[i], series[i + 1], per_build).abs())
+  Drift { per_build, scatter: upper_quartile(misses) / normal_upper_quartile }
+}
+
+// Returns the most that one build between two measurements seems to have added, whether or not the
+// drift went on there.
+pub fn Drift.possible_rise(self, from: Measurement, to: Measurement) -> F64 {
+  excess(from, to, min(@per_build, 0.0))
+}
+
+fn excess(from: Measurement, to: Measurement, per_build: F64) -> F64 {
+  log_step(from, to) - per_build * F64(to.build - from.build)
+}
+
+// The parallel lines that best fit the two sides of a change. Their slope, and the jump from one to
+// the other, are in standard errors.
+pub data Lines { slope: F64, jump: F64 }
+
+pub fn fit_lines(before: [Measurement], after: [Measurement], noise: F64) -> Lines {
+  require before.size >= 1 and after.size >= 1 and before.size + after.size >= 3
+
+  (earlier, later) = (moments(before), moments(after))
+  spread = earlier.spread + later.spread
+  slope = (earlier.covariation + later.covariation) / spread
+  distance = later.build - earlier.build
+  jump = later.height - earlier.height - slope * distance
+  jump_variance = 1.0 / F64(before.size) + 1.0 / F64(after.size) + distance * distance / spread
+
+  deviation = max(noise, least_noise)
+  Lines { slope: slope * spread.sqrt() / deviation, jump: jump / jump_variance.sqrt() / deviation }
+}
+
+pub fn Lines.is_gradual_fall(self) -> Bool {
+  @slope < -min_slope_errors and @jump > -min_jump_errors
+}
+
+// The mean build and logarithm of time, and the sums that a least-squares slope is made of.
+data Moments { build: F64, height: F64, spread: F64, covariation: F64 }
+
+fn moments(side: [Measurement]) -> Moments {
+  build = side.sum(measured => F64(measured.build)) / F64(side.size)
+  height = side.sum(measured => log_time(measured.time)) / F64(side.size)
+  spread = side.sum(measured => (F64(measured.build) - build).powi(2))
+  covariation =
+    side.sum(measured => (F64(measured.build) - build) * (log_time(measured.time) - height))
+  Moments { build, height, spread, covariation }
+}

@@ -1,0 +1,23 @@
+import ./samples { series_of }
+
+test "a jump stands out from the drift, even if the drift cancels it" {
+  series = series_of([1000, 0, 0, 970, 0, 0, 941, 0, 0, 941, 913, 0, 0, 886, 0, 0, 859, 0, 0, 833])
+  drift = estimate_drift(series)
+  expect (drift.per_build + 0.01).abs() < 0.001
+  expect (drift.possible_rise(series[2], series[3]) - 0.03).abs() < 0.001
+  expect drift.possible_rise(series[0], series[1]).abs() < 0.001
+}
+
+// The change is after the fourth build.
+fn lines_of(times: [Int]) -> Lines {
+  series = series_of(times)
+  fit_lines(series[..4], series[4..], 0.002)
+}
+
+fn falls_gradually(times: [Int]) -> Bool { lines_of(times).is_gradual_fall() }
+
+test falls_gradually {
+  [1000, 990, 980, 970, 960, 950, 940, 930]    => true
+  [1000, 990, 980, 970, 860, 850, 840, 830]    => false
+  [1000, 1000, 1000, 1000, 990, 990, 990, 990] => false
+}
