@@ -450,6 +450,14 @@ test "in noise, a slowdown amid speedups is found at least 95 times in 100" {
   expect count_in_noise(times, noise, outcome => outcome.suspects(100)) >= 95
 }
 
+// ## A creep
+
+test "a slow creep with ordinary noise gets no build blamed" {
+  var rng = random.new(2)
+  times = drifting(500, 1.002).map(time => jittered(edit rng, time, 0.02))
+  expect search_times(times).ranges().is_empty()
+}
+
 // ## What isn't ordinary noise
 
 test "three spikes far from a slowdown don't hide it" {
