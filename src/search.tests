@@ -458,6 +458,25 @@ test "a slow creep with ordinary noise gets no build blamed" {
   expect search_times(times).ranges().is_empty()
 }
 
+test "at most 5 in 100 noisy creeps get a build blamed" {
+  set_time_limit(120s)
+  (factor, noise) = each((1.002, 0.02), (1.001, 0.02), (1.004, 0.01))
+  expect count_in_noise(drifting(500, factor), noise, outcome => not outcome.slowed.is_empty()) <= 5
+}
+
+test "so it is with a creep that starts and stops" {
+  set_time_limit(120s)
+  creep = drifting(each(60, 150), 1.002)
+  times = List.filled(100, creep[0]) + creep + List.filled(100, creep[creep.size - 1])
+  expect count_in_noise(times, 0.02, outcome => not outcome.slowed.is_empty()) <= 5
+}
+
+test "a clear jump on top of a noisy creep is found at least 95 times in 100" {
+  set_time_limit(120s)
+  expect count_in_noise(drifting(500, 1.002, 250, 1.2), 0.02, outcome => outcome.suspects(250))
+    >= 95
+}
+
 // ## What isn't ordinary noise
 
 test "three spikes far from a slowdown don't hide it" {
