@@ -58,6 +58,11 @@ pub fn Lines.is_gradual_fall(self) -> Bool {
   @slope < -min_slope_errors and @jump > -min_jump_errors
 }
 
+// Noise can hide the slope of a creep, so `is_among_rises` is taken as a sign of one too.
+pub fn Lines.is_gradual_rise(self, is_among_rises: Bool) -> Bool {
+  (@slope > min_slope_errors or is_among_rises) and @jump < min_jump_errors
+}
+
 // The mean build and logarithm of time, and the sums that a least-squares slope is made of.
 data Moments { build: F64, height: F64, spread: F64, covariation: F64 }
 

@@ -21,3 +21,14 @@ test falls_gradually {
   [1000, 990, 980, 970, 860, 850, 840, 830]    => false
   [1000, 1000, 1000, 1000, 990, 990, 990, 990] => false
 }
+
+fn rises_gradually(times: [Int], is_among_rises: Bool) -> Bool {
+  lines_of(times).is_gradual_rise(is_among_rises)
+}
+
+test rises_gradually {
+  [1000, 1010, 1020, 1030, 1040, 1050, 1060, 1070], false => true
+  [1000, 1010, 1020, 1030, 1140, 1150, 1160, 1170], true  => false
+  [1000, 1000, 1000, 1000, 1008, 1008, 1008, 1008], false => false
+  [1000, 1000, 1000, 1000, 1008, 1008, 1008, 1008], true  => true
+}

@@ -1,6 +1,6 @@
 // Decides what one series shows, and which further reports would settle its doubts.
 import ./coverage { Coverage, Probe }
-import ./drift { estimate_drift }
+import ./drift { estimate_drift, fit_lines }
 import ./flips { Explanation, TwoTimes }
 import ./history { Measurement, median_time }
 import ./levels {
@@ -37,9 +37,6 @@ const likely_errors = 3.5
 
 // A step between two measurements is unusual if it's this many standard deviations of such steps.
 const unusual_step = 4.5
-
-// How many reports on each side of a jump are downloaded to settle a doubt about its size.
-const closer_look_size = 24
 
 // How much a single step may understate a jump, in standard deviations of the noise.
 const step_allowance = 4.0
@@ -321,8 +318,7 @@ fn Examination.judge_change(self, index: Size) -> Verdict {
   claim if result is :slowed(found) { found.has_three_slow_builds(@criteria.min_rise) }
 
   split = @shape.levels[index].start
-  window_start = max(@shape.levels[index - 1].start, split - window_size)
-  window_end = min(@shape.levels[index].end, split + window_size)
+  (window_start, window_end) = @window(index)
   noise = @noise_near(@shape.series[split].build)
   sides = @steady(@sides(window_start, split, window_end), noise)
   (start, end) = (split - sides.before.size, split + sides.after.size)
@@ -342,7 +338,7 @@ fn Examination.judge_change(self, index: Size) -> Verdict {
   if min(fast.size, slow.size) < min_builds { return @strengthen(start, split, end) }
 
   near = @near(Sides { before: fast, after: slow })
-  if @objection(near, noise) is some(verdict) { return verdict }
+  if @objection(index, near, noise) is some(verdict) { return verdict }
   if @recovery_probe(slow[0].build) is some(probe) { return :needs(probe) }
 
   match @explain_rise(index, times) {
@@ -355,6 +351,12 @@ fn Examination.judge_change(self, index: Size) -> Verdict {
 
   found = establish(near.before, near.after, @criteria.min_rise)
   :slowed(found else return @strengthen(start, split, end))
+}
+
+// Returns the start and end of the measurements that are weighed for the change at `index`.
+fn Examination.window(self, index: Size) -> (Size, Size) {
+  (earlier, later) = (@shape.levels[index - 1], @shape.levels[index])
+  (max(earlier.start, later.start - window_size), min(later.end, later.start + window_size))
 }
 
 fn Examination.sides(self, start: Size, split: Size, end: Size) -> Sides {
@@ -393,25 +395,31 @@ fn Examination.deserves_a_look(self, sides: Sides, noise: F64) -> Bool {
 }
 
 // Weighs a rise that's been narrowed by the builds next to it. Returns none if they bear it out.
-fn Examination.objection(self, near: Sides, noise: F64) -> Verdict? {
+fn Examination.objection(self, index: Size, near: Sides, noise: F64) -> Verdict? {
   claim result is not some(:slowed(_))
   claim if result is some(:undecided(rise)) {
     rise.before == near.before and rise.after == near.after
   }
 
   is_large = near.is_large(@criteria.min_rise)
-  is_in_doubt = @is_borderline(near, noise) or (is_large and not @has_large_step(near, 0.0))
+  may_be_creep = @may_be_creep(index, noise)
+  may_be_gradual = may_be_creep or not @has_large_step(near, 0.0)
+  is_in_doubt = @is_borderline(near, noise) or (is_large and may_be_gradual)
   if is_in_doubt and @closer_look(near) is some(probe) { return :needs(probe) }
   if not is_large { return :no_slowdown }
+  if not may_be_gradual { return none }
 
-  if is_in_doubt {
-    jitter = estimate_jitter(@around(near.after[0].build), @coverage)
-    if not @has_large_step(near, step_allowance * jitter) {
-      return :undecided(Undecided { before: copy near.before, after: copy near.after })
-    }
-  }
+  jitter = estimate_jitter(@around(near.after[0].build), @coverage)
+  if not may_be_creep and @has_large_step(near, step_allowance * jitter) { return none }
+  :undecided(Undecided { before: copy near.before, after: copy near.after })
+}
 
-  none
+// A creep is fitted with one level after another, and noise can make any of those steps look sharp.
+fn Examination.may_be_creep(self, index: Size, noise: F64) -> Bool {
+  (start, end) = @window(index)
+  sides = @sides(start, @shape.levels[index].start, end)
+  is_among_rises = @shape.rises_at(index - 1) or @shape.rises_at(index + 1)
+  fit_lines(sides.before, sides.after, noise).is_gradual_rise(is_among_rises)
 }
 
 fn Examination.is_borderline(self, sides: Sides, noise: F64) -> Bool {
@@ -429,10 +437,11 @@ fn Examination.has_large_step(self, sides: Sides, allowance: F64) -> Bool {
   }
 }
 
-// Asks for the nearest unasked build, on the side that has fewer measurements if it can.
+// Asks for the nearest unasked build, on the side that has fewer measurements if it can. It fills
+// the whole window in the end, since a few distant measurements would flatten the slope of a creep.
 fn Examination.closer_look(self, sides: Sides) -> Probe? {
-  earlier = @coverage.fill_before(sides.before[sides.before.size - 1].build, closer_look_size)
-  later = @coverage.fill_after(sides.after[0].build, closer_look_size)
+  earlier = @coverage.fill_before(sides.before[sides.before.size - 1].build, window_size)
+  later = @coverage.fill_after(sides.after[0].build, window_size)
   if sides.before.size < sides.after.size { earlier else later } else { later else earlier }
 }
 

@@ -118,4 +118,9 @@ fn Shape.measurements(self, index: Size) -> [Measurement] {
   @series[@levels[index].start..@levels[index].end]
 }
 
+// Returns whether there's a level at `index`, and it's slower than one before it.
+pub fn Shape.rises_at(self, index: Size) -> Bool {
+  0 < index < @levels.size and @height(index) > @height(index - 1)
+}
+
 fn Shape.height(self, index: Size) -> F64 { log_time(median_time(@measurements(index))) }
