@@ -853,3 +853,34 @@ test "nor does a shader that gets a little faster in every build" {
     expect headings(result.stdout) == ["1 shader slowed at build b{culprit}:"]
   })
 }
+
+// ## Broken builds
+
+fn broken_at_b60(time: Int) -> List<(Int, Int)> { [(50, 1300), (60, time), (65, 1300)] }
+
+test "a few broken builds don't take the blame for a slowdown" {
+  with_servers(() => {
+    result = run_on(stepping(broken_at_b60(each(50, 499))))
+    expect blames_alone(result, "b50", "1000 ns -> 1300 ns (+30.0%)")
+  })
+}
+
+test "from half of the time before a slowdown, they're a fix" {
+  with_servers(() => {
+    result = run_on(stepping(broken_at_b60(each(500, 1000))))
+    expect result.exit_code == 1 and headings(result.stdout) == ["1 shader slowed at build b65:"]
+  })
+}
+
+test "a slowdown with broken builds in it is left out once it's fixed" {
+  with_servers(() => {
+    expect is_all_fixed(run_on(stepping(broken_at_b60(50) + [(120, 1000)]), "--unfixed"))
+  })
+}
+
+test "the newest builds aren't a fix if they were broken, and the slow time is back" {
+  with_servers(() => {
+    times = stepping([(50, 1300), (each(180, 195, 197), 50), (199, 1300)])
+    expect_blamed_as_usual([Track { times }])
+  })
+}
