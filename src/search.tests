@@ -295,7 +295,24 @@ fn eventful_times(edit rng: random.Rng) -> List<Int> {
   times + List.filled(100, times[times.size - 1])
 }
 
-// A plain model, which reads every build's time.
+// A plain model, which reads every build's time. Each broken build gets the slow time before it.
+fn mended(times: [Int]) -> List<Int> {
+  var mended = copy times
+  for rise in 1..mended.size {
+    before = mended[rise - 1]
+    var build = rise
+    while build < mended.size and mended[build] > before {
+      build += 1
+      length = mended[build..].find_where(time => 2 * time >= before) else break
+      if length < 23 and mended[build + length] > before {
+        for broken in build..build + length { mended[broken] = mended[build - 1] }
+      }
+    }
+  }
+
+  mended
+}
+
 fn is_lasting_rise(times: [Int], build: Int) -> Bool {
   times[build..].first_items(23).all(time => time > times[build - 1])
 }
@@ -303,8 +320,11 @@ fn is_lasting_rise(times: [Int], build: Int) -> Bool {
 test "however a shader's time changes, only a rise that lasted is blamed" (seed: u32) {
   var rng = random.new(seed)
   times = eventful_times(edit rng)
+  model = mended(times)
   for (first, last) in run(times.size, defaults, build => water(times[build])).ranges() {
-    expect first == last and is_lasting_rise(times, first)
+    // Broken builds just before a further rise stay among its suspects.
+    expect is_lasting_rise(model, last) and model[first - 1] == times[first - 1]
+    expect every build in first..last { model[build] != times[build] }
   }
 }
 
@@ -318,10 +338,13 @@ fn ends_a_brief_speedup(times: [Int], build: Int) -> Bool {
 test "however a shader's time changes, every rise that lasted is blamed" (seed: u32) {
   var rng = random.new(seed)
   times = eventful_times(edit rng)
+  model = mended(times)
   ranges = run(times.size, defaults, build => water(times[build])).ranges()
   for build in 1..times.size {
-    if is_lasting_rise(times, build) and not ends_a_brief_speedup(times, build) {
-      expect ranges.has((build, build))
+    if is_lasting_rise(model, build) and not ends_a_brief_speedup(model, build) {
+      var first = build
+      while model[first - 1] != times[first - 1] { first -= 1 }
+      expect ranges.has((first, build))
     }
   }
 }
@@ -474,6 +497,49 @@ test "so it is with a creep that starts and stops" {
 test "a clear jump on top of a noisy creep is found at least 95 times in 100" {
   set_time_limit(120s)
   expect count_in_noise(drifting(500, 1.002, 250, 1.2), 0.02, outcome => outcome.suspects(250))
+    >= 95
+}
+
+// ## Broken builds
+
+test "broken builds count towards a slowdown, wherever they are in it, and are never blamed" (
+  seed: u32,
+) {
+  var rng = random.new(seed), times = List.filled(30 + rng.below(50), 1000)
+  (culprit, slow) = (times.size, [1060, 1300, 3000][rng.below(3)])
+  for _ in 0..1 + rng.below(3) {
+    times.grow_by(1 + rng.below(if rng.chance(0.5) { 3 } else { 30 }), slow)
+    (broken, spread) = (1 + rng.below(499), if rng.chance(0.5) { 1 } else { 499 })
+    for _ in 0..1 + rng.below(22) { times.push(max(broken - rng.below(spread), 1)) }
+  }
+
+  times.grow_by(3 + rng.below(20), slow)
+  is_fixed = rng.chance(0.5)
+  has_lasted = not is_fixed or times.size - culprit >= 23
+  times.grow_by(50, if is_fixed { 1000 } else { slow })
+
+  outcome = search_times(times)
+  if has_lasted {
+    expect outcome.ranges() == [(culprit, culprit)] and outcome.arrows() == [(culprit, 1000, slow)]
+  } else {
+    expect outcome.slowed.is_empty()
+  }
+}
+
+test "fast builds are a fix if there are 23 of them, or one isn't under half, or they stay" {
+  start = each(184..207)
+  slowed: List<(Int, Int)> = [(start, 1300), (start + 10, 499)]
+  expect ranges_after(1000, slowed + [(start + 32, 1300)]) == [(start, start)]
+  expect ranges_after(1000, slowed + [(start + 33, 1300)]) == [(start + 33, start + 33)]
+  expect ranges_after(1000, slowed + [(start + 13, 500), (start + 14, 499), (start + 20, 1300)])
+    == [(start + 20, start + 20)]
+  expect ranges_after(1000, slowed).is_empty()
+}
+
+test "in noise, a slowdown with broken builds in it is blamed alone at least 95 times in 100" {
+  times =
+    List.filled(50, 1000) + List.filled(10, 1100) + List.filled(15, 50) + List.filled(125, 1100)
+  expect count_in_noise(times, 0.01, outcome => outcome.slowed.size == 1 and outcome.suspects(50))
     >= 95
 }
 
