@@ -1,4 +1,5 @@
 // Decides what one series shows, and which further reports would settle its doubts.
+import ./broken
 import ./coverage { Coverage, Probe }
 import ./drift { estimate_drift, fit_lines }
 import ./flips { Explanation, TwoTimes }
@@ -77,13 +78,14 @@ pub fn examine(series: [Measurement], coverage: Coverage, criteria: Criteria) ->
   claim every rise in result.undecided { is_drawn_from(rise.before, rise.after, series) }
   claim every found in result.slowdowns { found.has_three_slow_builds(criteria.min_rise) }
 
-  var findings = judge_series(series, coverage, criteria)
-  var probes = end_probes(series, coverage, criteria) + findings.probes
+  working = broken.set_aside(series, coverage, criteria)
+  var findings = judge_series(working.series, coverage, criteria)
+  var probes = end_probes(series, coverage, criteria) + working.probes + findings.probes
 
   // One fast result at the end may be a stray, so it mustn't clear anything. But it can't just be
   // dropped, since in a noisy series it may be one of the slow builds that a slowdown needs.
-  if series.last_items(2) is [previous, last] and looks_faster(last, previous, criteria) {
-    without_last = judge_series(series[..series.size - 1], coverage, criteria)
+  if working.series.last_items(2) is [previous, last] and looks_faster(last, previous, criteria) {
+    without_last = judge_series(working.series[..working.series.size - 1], coverage, criteria)
     probes.extend(without_last.probes)
     if without_last.gravity() > findings.gravity() { findings = without_last }
   }

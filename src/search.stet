@@ -1,5 +1,6 @@
 // Surveys the archive, and then downloads whatever the series ask for until none has a doubt left.
 import tasks
+import ./broken
 import ./coverage { Coverage, Probe }
 import ./examine { Undecided, is_drawn_from }
 import ./history { History, Measurement }
@@ -10,7 +11,8 @@ import ./slowdown { Slowdown, min_builds }
 // This also limits how many whole reports are in memory.
 const parallel_downloads = 8
 
-// `newest` has the subject's three newest measurements, which show whether it has recovered since.
+// `newest` has the subject's three newest measurements that aren't of broken builds, which show
+// whether it has recovered since.
 pub data Slowed { subject: Subject, slowdown: Slowdown, newest: List<Measurement> }
   where newest.size == 3 and newest[0].build < newest[1].build < newest[2].build
 
@@ -240,7 +242,7 @@ fn Search.outcome(self) -> Outcome {
   claim every slowed in result.slowed {
     @history.series.get(slowed.subject) is some(series)
       and is_drawn_from(slowed.slowdown.before, slowed.slowdown.after, series)
-      and series.last_items(3) == slowed.newest
+      and broken.set_aside(series, @coverage, @criteria).series.last_items(3) == slowed.newest
   }
 
   claim every doubtful in result.doubtful {
@@ -263,7 +265,8 @@ fn Search.outcome(self) -> Outcome {
   for subject, series in @history.series {
     findings = examine.examine(series, @coverage, @criteria)
     for slowdown in findings.slowdowns {
-      outcome.slowed.push(Slowed { subject, slowdown, newest: copy series.last_items(3) })
+      working = broken.set_aside(series, @coverage, @criteria).series
+      outcome.slowed.push(Slowed { subject, slowdown, newest: copy working.last_items(3) })
     }
 
     for rise in findings.undecided { outcome.doubtful.push(Doubtful { subject, rise }) }
