@@ -34,8 +34,8 @@ pub fn set_aside(series: [Measurement], coverage: Coverage, criteria: Criteria) 
   inspection = Inspection { series, levels, noise, coverage, criteria }
 
   var working = Working { series: copy series[..levels[0].end] }, spells = List<Spell>(), index = 1
+  var time_before = inspection.time_at_end(0)
   while index < levels.size {
-    time_before = time_at_end(working.series, criteria)
     baselines = inspection.slowdowns_before(index, spells)
     if inspection.probe(index, baselines, time_before) is some(probe) { working.probes.push(probe) }
     if baselines.filter_map(baseline => inspection.broken_until(index, baseline)).first()
@@ -46,6 +46,7 @@ pub fn set_aside(series: [Measurement], coverage: Coverage, criteria: Criteria) 
 
     spells.push(Spell { time_before, time: inspection.time(index), size: levels[index].size() })
     working.series.extend(series[levels[index].start..levels[index].end])
+    time_before = inspection.time_at_end(index)
     index += 1
   }
 
@@ -70,12 +71,6 @@ fn noise_outside_falls(series: [Measurement], criteria: Criteria) -> F64 {
 
   if kept.size < 2 { return 0.0 }
   with_caution(min(estimate_noise(kept), noise_ceiling(kept)), kept.size)
-}
-
-// Three measurements outvote a stray one, if they're recent.
-fn time_at_end(series: [Measurement], criteria: Criteria) -> Nanoseconds {
-  last = series[series.size - 1].build
-  median_time(series.last_items(min_builds).filter(other => last - other.build < criteria.lasting))
 }
 
 // Returns the time before each slowdown that was still there when the level at `index` began, if
@@ -140,6 +135,15 @@ fn Inspection.is_slow(self, time: Nanoseconds, baseline: Nanoseconds) -> Bool {
     or shortfall < min(2.0 * @noise, @criteria.log_rise() / 2.0)
 }
 
-fn Inspection.time(self, index: Size) -> Nanoseconds {
-  median_time(@series[@levels[index].start..@levels[index].end])
+fn Inspection.time(self, index: Size) -> Nanoseconds { median_time(@measurements(index)) }
+
+// A level takes in small changes, so this goes by its last few measurements, if they're recent.
+fn Inspection.time_at_end(self, index: Size) -> Nanoseconds {
+  latest = @measurements(index).last_items(min_builds)
+  end = latest[latest.size - 1].build
+  median_time(latest.filter(measurement => end - measurement.build < @criteria.lasting))
+}
+
+fn Inspection.measurements(self, index: Size) -> [Measurement] {
+  @series[@levels[index].start..@levels[index].end]
 }

@@ -17,6 +17,7 @@ test broken_builds {
   [130, 49, 50, 49, 130, 130]                 => []
   [130, 130, 5, 130, 5, 5, 170, 170]          => [2, 4, 5]
   [130, 130, 5, 5, 100, 130]                  => []
+  [30, 110, 30, 110, 110]                     => []
   [130, 130, 5, 5]                            => []
   [104, 104, 5, 5, 130, 130]                  => []
   [5, 5, 130, 130]                            => []

@@ -242,6 +242,7 @@ fn Search.outcome(self) -> Outcome {
   claim every slowed in result.slowed {
     @history.series.get(slowed.subject) is some(series)
       and is_drawn_from(slowed.slowdown.before, slowed.slowdown.after, series)
+      and slowed.newest.all(measurement => series.has(measurement))
       and broken.set_aside(series, @coverage, @criteria).series.last_items(3) == slowed.newest
   }
 
