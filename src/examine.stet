@@ -33,11 +33,13 @@ const min_standard_errors = 5.0
 // A rise that's within this many standard errors of `min_rise` could be on either side of it.
 const borderline_errors = 2.0
 
-// A borderline rise is looked into if it's this many standard errors, and so is hardly just noise.
-const likely_errors = 3.5
+// A borderline rise is looked into if it's this share of `min_rise`, and this many standard errors.
+// Among thousands of series, noise would often pass a lower bar.
+const likely_share = 0.75
+const likely_errors = 3.0
 
 // A step between two measurements is unusual if it's this many standard deviations of such steps.
-const unusual_step = 4.5
+const unusual_step = 6.0
 
 // How much a single step may understate a jump, in standard deviations of the noise.
 const step_allowance = 4.0
@@ -385,12 +387,11 @@ fn Examination.is_speedup(self, sides: Sides) -> Bool {
 // One or two measurements can understate a rise, so half the minimum is enough to ask for more.
 // So can the medians of long sides, since noise hides the small changes in them.
 fn Examination.deserves_a_look(self, sides: Sides, noise: F64) -> Bool {
-  half = @criteria.log_rise() / 2.0
-  if not sides.has_enough_builds() { return sides.log_rise() >= half }
+  if not sides.has_enough_builds() { return sides.log_rise() >= @criteria.log_rise() / 2.0 }
   if sides.is_large(@criteria.min_rise) { return true }
 
   near = @near(sides)
-  near.log_rise() >= half
+  near.log_rise() >= likely_share * @criteria.log_rise()
     and (near.is_large(@criteria.min_rise) or @is_borderline(near, noise))
     and (near.log_rise() >= likely_errors * near.error(noise)
       or sides.log_rise() >= likely_errors * sides.error(noise))

@@ -51,7 +51,7 @@ pub fn noise_ceiling(series: [Measurement]) -> F64 {
 pub fn with_caution(noise: F64, count: Size) -> F64 { noise * (1.0 + 8.0 / F64(count)) }
 
 // Measurements that are far apart also differ by every small change between them. So this returns
-// the estimate of the noise, or the most that neighboring builds allow for if that's less. An
+// the estimate of the noise, or the most that neighboring builds allow for if that's far less. An
 // estimate above `small_change` stands, since it may be of flips that hold for a few builds.
 pub fn noise_without_drift(series: [Measurement], coverage: Coverage, small_change: F64) -> F64 {
   require series.size >= 2
@@ -64,7 +64,8 @@ pub fn noise_without_drift(series: [Measurement], coverage: Coverage, small_chan
 
   // The quartile of just three steps would too often be small by luck, so it's their largest.
   quartile = sizes[max((sizes.size - 1) * 3 / 4, 2)]
-  min(overall, with_caution(quartile / normal_upper_quartile, sizes.size))
+  most = with_caution(quartile / normal_upper_quartile, sizes.size)
+  if most < overall / 2.0 { most } else { overall }
 }
 
 // Returns whether neighboring builds nearly always take exactly the same time.
