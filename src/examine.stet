@@ -229,7 +229,8 @@ fn is_intermittent(series: [Measurement], coverage: Coverage) -> Bool {
 }
 
 // Looks for a series beyond each break, across a gap of up to `lasting` builds, farthest first.
-// `may_be_pause` is given the nearest build there that has a report, and says whether to look.
+// It waits until the next report there is known. `may_be_pause` is given that one's build, and says
+// whether to look.
 pub fn resumption_probes(
   series: [Measurement],
   coverage: Coverage,
@@ -244,6 +245,7 @@ pub fn resumption_probes(
     end = min(build + 1 + reach, coverage.statuses.size)
     if is_break(series, i, criteria)
         and coverage.report_before(build) is some(other)
+        and coverage.are_neighbors(build, other)
         and may_be_pause(other)
         and coverage.bisect(start, build) is some(probe) {
       probes.push(Probe { ..probe, aim: start })
@@ -251,6 +253,7 @@ pub fn resumption_probes(
 
     if is_break(series, i + 1, criteria)
         and coverage.report_after(build) is some(other)
+        and coverage.are_neighbors(build, other)
         and may_be_pause(other)
         and coverage.bisect(build + 1, end) is some(probe) {
       probes.push(Probe { ..probe, aim: end - 1 })

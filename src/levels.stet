@@ -2,6 +2,7 @@
 //
 // All of this works on logarithms of times, where a change of 10% is the same size for every
 // shader.
+import sorted
 import ./coverage { Coverage }
 import ./history { Measurement }
 import ./report { Nanoseconds }
@@ -59,11 +60,11 @@ pub fn noise_without_drift(series: [Measurement], coverage: Coverage, small_chan
   overall = estimate_noise(series)
   if overall > small_change { return overall }
 
-  sizes = neighbor_steps(series, coverage).map(step => step.abs()).sorted_by(size => size)
+  var sizes = neighbor_steps(series, coverage).map(step => step.abs())
   if sizes.size < 3 { return overall }
 
   // The quartile of just three steps would too often be small by luck, so it's their largest.
-  quartile = sizes[max((sizes.size - 1) * 3 / 4, 2)]
+  quartile = ranked(edit sizes, max((sizes.size - 1) * 3 / 4, 2))
   most = with_caution(quartile / normal_upper_quartile, sizes.size)
   if most < overall / 2.0 { most } else { overall }
 }
@@ -97,14 +98,16 @@ fn step_sizes(series: [Measurement]) -> List<F64> {
   List.filled_by(series.size - 1, i => log_step(series[i], series[i + 1]).abs())
 }
 
-pub fn middle(take values: List<F64>) -> F64 {
-  values.sort_by(value => value)
-  values[(values.size - 1) / 2]
-}
+pub fn middle(take values: List<F64>) -> F64 { ranked(edit values, (values.size - 1) / 2) }
 
 pub fn upper_quartile(take values: List<F64>) -> F64 {
-  values.sort_by(value => value)
-  values[(values.size - 1) * 3 / 4]
+  ranked(edit values, (values.size - 1) * 3 / 4)
+}
+
+// Returns the value that a sort would put at `rank`.
+fn ranked(edit values: [F64], rank: Size) -> F64 {
+  sorted.select_nth(edit values, rank, (one, other) => one < other)
+  values[rank]
 }
 
 // Returns the levels that fit best by least squares, when each change has a cost. This is the

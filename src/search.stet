@@ -137,12 +137,14 @@ fn Search.doubts(self, subjects: [Subject]) -> (List<Subject>, List<Probe>) {
   var doubters = List<Subject>(), probes = Set<Probe>()
   for subject in subjects {
     series = @history.series.get(subject) else panic("each subject came from the history")
-    var wanted = examine.examine(series, @coverage, @criteria).probes
+
+    // A report that lacks the whole setup doesn't end a series, since its machine may be idle.
+    var wanted = examine.resumption_probes(series, @coverage, @criteria, build => {
+      not @history.has_run(subject.setup, build)
+    })
+
     if wanted.is_empty() {
-      // A report that lacks the whole setup doesn't end a series, since its machine may be idle.
-      wanted = examine.resumption_probes(series, @coverage, @criteria, build => {
-        not @history.has_run(subject.setup, build)
-      })
+      wanted = examine.examine(series, @coverage, @criteria).probes
     }
 
     if not wanted.is_empty() { doubters.push(subject) }
