@@ -1,7 +1,8 @@
 # Notes
 
 ## Open questions
-None.
+- Should builds count as broken if no slowdown comes before them? Today they don't, so 1000 ns, then 50
+  in b60 to b64, then 1300, blames b65 alone for `50 ns -> 1300 ns`, though the cause may be among them.
 
 ## Rules that must always hold
 1. Timings from different machine setups, or from different sources of a shader, are never compared.
@@ -24,6 +25,7 @@ None.
     of a slowdown that remains. It leaves out no undecided rise.
 12. One fast measurement is never enough to leave a slowdown out.
 13. Without noise, no build is blamed for a rise that's under `--min-rise`.
+14. A shader that flips between two times is blamed in under 1 in 200 histories of 25 builds or more.
 
 ## Other rules
 - Machines are alike only if every property of their setups is, in any order. Their samples are pooled.

@@ -6,7 +6,7 @@ import ./flips { Explanation, TwoTimes }
 import ./history { Measurement, median_time }
 import ./levels {
   Level, estimate_jitter, estimate_noise, log_step, log_time, noise_ceiling, noise_without_drift,
-  seems_noiseless, plausible_splits, with_caution,
+  plausible_splits, seems_noiseless, with_caution,
 }
 import ./shape { Criteria, Shape, without_blips }
 import ./sides { Sides }
