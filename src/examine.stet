@@ -347,6 +347,7 @@ fn Examination.judge_change(self, index: Size) -> Verdict {
   near = @near(Sides { before: fast, after: slow })
   if @objection(index, near, noise) is some(verdict) { return verdict }
   if @recovery_probe(slow[0].build) is some(probe) { return :needs(probe) }
+  if @lookback_probe(near) is some(probe) { return :needs(probe) }
 
   match @explain_rise(index, times) {
     :flips => return @strengthen(window_start, split, window_end)
@@ -568,8 +569,21 @@ fn neighbor_probe(fast: [Measurement], slow: [Measurement], coverage: Coverage) 
 // the builds where a fix would show are checked at short intervals.
 fn Examination.recovery_probe(self, first_slow: Size) -> Probe? {
   end = min(first_slow + @criteria.lasting + min_builds - 1, @series[@series.size - 1].build)
-  stride = max(@criteria.lasting.ceil_div(recovery_checks), min_builds)
-  @coverage.sample(first_slow, end, stride).first()
+  @coverage.sample(first_slow, end, @check_stride()).first()
+}
+
+// A time that more than doubles may be a return from broken builds. They, and a slowdown that came
+// before them, could each fit between two surveyed builds. So those are checked in the same way.
+fn Examination.lookback_probe(self, sides: Sides) -> Probe? {
+  if 2 * median_time(sides.before) >= median_time(sides.after) { return none }
+
+  end = sides.after[0].build
+  start = max(end - 2 * @criteria.lasting, @series[0].build)
+  @coverage.sample(start, end, @check_stride()).first()
+}
+
+fn Examination.check_stride(self) -> Size {
+  max(@criteria.lasting.ceil_div(recovery_checks), min_builds)
 }
 
 // Returns a probe for the widest gap between these measurements that has builds left to ask about.

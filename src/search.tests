@@ -536,6 +536,13 @@ test "fast builds are a fix if there are 23 of them, or one isn't under half, or
   expect ranges_after(1000, slowed).is_empty()
 }
 
+test "broken builds aren't taken for the baseline, even if the survey sees nothing else there" {
+  start = each(184..207)
+  changes = [(start, 1300), (start + 10, 1700), (start + 15, 500), (start + 29, 1700)]
+  expect ranges_after(500, changes).has((start + 10, start + 10))
+  expect ranges_after(500, changes).all(((_, last)) => last < start + 15)
+}
+
 test "in noise, a slowdown with broken builds in it is blamed alone at least 95 times in 100" {
   times =
     List.filled(50, 1000) + List.filled(10, 1100) + List.filled(15, 50) + List.filled(125, 1100)
