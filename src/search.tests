@@ -283,6 +283,12 @@ test "a slowdown that soon gets worse for a while isn't taken for a run of spike
     == [(80, 80), (136, 136)]
 }
 
+test "a rise that didn't last isn't blamed for ending a speedup that followed a brief slowdown" {
+  (start, length) = (each(184..207), each(10, 22))
+  changes = [(start, 2200), (start + 13, 500), (start + 31, 1000), (start + 31 + length, 500)]
+  expect ranges_after(1000, changes).is_empty()
+}
+
 // Returns each build's time, for a shader that changes a few times between two long steady spells.
 fn eventful_times(edit rng: random.Rng) -> List<Int> {
   heights = [500, 700, 1000, 1300, 1700, 2200]
