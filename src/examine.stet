@@ -332,6 +332,13 @@ fn Examination.judge_change(self, index: Size) -> Verdict {
   if @is_speedup(sides) and @speedup_probe(index) is some(probe) { return :needs(probe) }
   if not @deserves_a_look(sides, noise) { return :no_slowdown }
   if @duration_probe(index) is some(probe) { return :needs(probe) }
+
+  // A peak stays in the shape if it overlaps a detour that couldn't be settled.
+  if @shape.detour_from(index, @criteria) is some(peak) {
+    if @shape.is_brief(peak, @criteria) { return :no_slowdown }
+    if @ends_probe([peak]) is some(probe) { return :needs(probe) }
+  }
+
   if not @stands_out(sides, noise) or @may_be_spikes(sides) {
     return @strengthen(start, split, end)
   }
@@ -507,8 +514,13 @@ fn cautious_rise(sides: Sides) -> F64 {
 // touches the level that this change starts from.
 fn Examination.duration_probe(self, index: Size) -> Probe? {
   earlier = @shape.levels[index - 1]
-  @detours
-    .filter(detour => detour.start <= earlier.end and earlier.start <= detour.end)
+  @ends_probe(
+    @detours.filter(detour => detour.start <= earlier.end and earlier.start <= detour.end)
+  )
+}
+
+fn Examination.ends_probe(self, detours: [Level]) -> Probe? {
+  detours
     .flat_map(detour => [detour.start, detour.end])
     .filter_map(position => widest_gap(@shape.series[position - 1..position + 1], @coverage))
     .max_by(probe => probe.end - probe.start)

@@ -39,10 +39,12 @@ fn Shape.next_blips(self, coverage: Coverage, criteria: Criteria) -> List<Level>
   strays = @least_strays(coverage)
   if not strays.is_empty() { return strays }
 
-  @detours(criteria).filter(detour => {
-    (start, end) = @reach(detour)
-    end - start < criteria.lasting
-  })
+  @detours(criteria).filter(detour => @is_brief(detour, criteria))
+}
+
+pub fn Shape.is_brief(self, detour: Level, criteria: Criteria) -> Bool {
+  (start, end) = @reach(detour)
+  end - start < criteria.lasting
 }
 
 // The ordinary builds between two spikes look like a dip, and stop looking like one when the spikes
@@ -80,7 +82,7 @@ pub fn Shape.detours(self, criteria: Criteria) -> List<Level> {
   detours
 }
 
-fn Shape.detour_from(self, index: Size, criteria: Criteria) -> Level? {
+pub fn Shape.detour_from(self, index: Size, criteria: Criteria) -> Level? {
   start = @levels[index].start
   for later in index + 1..@levels.size {
     end = @levels[later].start
