@@ -55,7 +55,8 @@
   or two measurements. One flip is only a stray time, and by rule 4 doesn't count, even in a short series.
 - After builds that may be broken, the slow time has returned if the next time is at least `--min-rise`
   above the time before the slowdown, even in one build. If it's a further slowdown, they're among its
-  suspects. Until it returns they're a fix, and with no slowdown before them they're an ordinary speedup.
+  suspects, and count towards how long that lasted too. Until it returns they're a fix, and with no
+  slowdown before them they're an ordinary speedup.
 - If missing results hide whether a slowdown lasted, and three builds show it, it's reported.
 - A series is taken to have broken off only where three reports in a row lack it. If it's missing from
   the next report a quarter of the time, or the first of those three has no sample from its setup, it

@@ -328,8 +328,10 @@ test "however a shader's time changes, only a rise that lasted is blamed" (seed:
   times = eventful_times(edit rng)
   model = mended(times)
   for (first, last) in run(times.size, defaults, build => water(times[build])).ranges() {
-    // Broken builds just before a further rise stay among its suspects.
-    expect is_lasting_rise(model, last) and model[first - 1] == times[first - 1]
+    // Broken builds just before a further rise are among its suspects, so it may date from the
+    // first.
+    expect model[last..].first_items(23 - (last - first)).all(time => time > times[first - 1])
+    expect model[first - 1] == times[first - 1]
     expect every build in first..last { model[build] != times[build] }
   }
 }
@@ -547,6 +549,11 @@ test "broken builds aren't taken for the baseline, even if the survey sees nothi
   changes = [(start, 1300), (start + 10, 1700), (start + 15, 500), (start + 29, 1700)]
   expect ranges_after(500, changes).has((start + 10, start + 10))
   expect ranges_after(500, changes).all(((_, last)) => last < start + 15)
+}
+
+test "a further rise that may have begun among broken builds has them as suspects" {
+  changes = [(100, 1300), (150, 400), (170, 1700), (180, 1300)]
+  expect ranges_after(1000, changes) == [(100, 100), (150, 170)]
 }
 
 test "in noise, a slowdown with broken builds in it is blamed alone at least 95 times in 100" {
