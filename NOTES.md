@@ -1,8 +1,7 @@
 # Notes
 
 ## Open questions
-- Should builds count as broken if no slowdown comes before them? Today they don't, so 1000 ns, then 50
-  in b60 to b64, then 1300, blames b65 alone for `50 ns -> 1300 ns`, though the cause may be among them.
+None.
 
 ## Rules that must always hold
 1. Timings from different machine setups, or from different sources of a shader, are never compared.
@@ -35,8 +34,9 @@
 - Of an even number of samples, the median is the faster of the middle two.
 - A series needs six measured builds to show a slowdown. If none has six, there's no answer (exit 3).
   That reason is given even if rule 7 applies too.
-- A slowdown that's still there in a series' newest result counts as lasting after three builds, or a
-  few more if that shader often spikes. One fast result at the end of a series isn't a fix, but two are.
+- A slowdown that's still there in a series' newest result counts as lasting after three builds. It takes
+  more if that shader often spikes, or has had a brief slowdown before. One fast result at the end of a
+  series isn't a fix, but two are.
   One doesn't clear an undecided rise either, unless that rise is a single build.
 - Without `--unfixed`, a slowdown that lasted is still reported if it was fixed later.
 - By rule 1, the time now that `--unfixed` goes by is from the slowdown's own source and setup. Once
