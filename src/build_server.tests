@@ -20,3 +20,7 @@ test "a repeated build, a repeated page and an unusable id are refused" {
   pages: [Str] = [`{"builds":[{"id":"a"}],"next":"p2"}`, last_page, `{"builds":[]}`]
   expect order_from(pages) fails error.Error { .. }
 }
+
+test "an empty next doesn't end the list" {
+  expect order_from([`{"builds":[{"id":"a"}],"next":""}`, `{"builds":[{"id":"b"}]}`]) == ["a", "b"]
+}

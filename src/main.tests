@@ -198,6 +198,10 @@ test "without any servers, the mistake is named" {
       ("--from b60 --to b149 --unfixed", "BUILDS_URL"),
       ("--min-rise 0", "--min-rise"),
       ("--min-rise", "--min-rise"),
+      ("--min-rise 1000 --lasting 1000000 --skip b1 --skip b2", "BUILDS_URL"),
+      ("--min-rise 2.5", "--min-rise"),
+      ("--lasting 1000001", "--lasting"),
+      ("--verbose", "--verbose"),
     )
     result = run_command(arguments)
     expect result.exit_code == 2 and result.stdout == "" and result.stderr.contains(named)
@@ -882,5 +886,49 @@ test "the newest builds aren't a fix if they were broken, and the slow time is b
   with_servers(() => {
     times = stepping([(50, 1300), (each(180, 195, 197), 50), (199, 1300)])
     expect_blamed_as_usual([Track { times }])
+  })
+}
+
+test "fast builds with no slowdown before them aren't broken, so their end is blamed" {
+  with_servers(() => {
+    result = run_on(stepping([(60, 50), (65, 1300)]))
+    expect blames_alone(result, "b65", "50 ns -> 1300 ns (+2500.0%)")
+  })
+}
+
+test "--unfixed keeps a slowdown that was fixed, if the shader has slowed again since" {
+  with_servers(() => {
+    result = run_on(stepping([(30, 1300), (80, 1000), (140, 1300)]), "--unfixed")
+    expect result.exit_code == 1 and has_left_out(result, "0")
+    expect headings(result.stdout)
+      == ["1 shader slowed at build b30:", "1 shader slowed at build b140:"]
+  })
+}
+
+test "a brief slowdown holds up the alarm for the next one" {
+  with_servers(() => {
+    times = stepping([(82, 1300), (101, 1000), (121, 1300)])
+    early = run_on(times, "--to b128")
+    expect is_all_clear(early) and early.stdout.contains("for lack of results:\n  water ")
+    expect blames_alone(run_on(times, "--to b129"), "b121", "1000 ns -> 1300 ns (+30.0%)")
+  })
+}
+
+test "a rise that takes back only part of a brief speedup is a slowdown" {
+  with_servers(() => {
+    result = run_on(stepping([(100, 700), (110, 850)]))
+    expect blames_alone(result, "b110", "700 ns -> 850 ns (+21.4%)")
+  })
+}
+
+test "a steep creep is only undecided" {
+  with_servers(() => {
+    times = List.filled_by(200, build => {
+      time = 1000.0 * 1.02.powi((build - 49).clamp(0, 40))
+      time.round().to_int() else panic("the time is finite")
+    })
+
+    result = run_on(times)
+    expect is_all_clear(result) and result.stdout.contains("for lack of results:\n  water ")
   })
 }

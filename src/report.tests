@@ -46,3 +46,8 @@ test "an unknown setup, an unknown source and an impossible time are refused" {
   )
   expect pooled([run_json(setup, source, samples)]) fails json.Error { .. }
 }
+
+test "a time that isn't a whole number, and a setup's value that isn't a string, are refused" {
+  (setup, samples) = each((`{"gpu":"A"}`, "[1000.5]"), (`{"gpu":"A","driver":1}`, "[10]"))
+  expect pooled([run_json(setup, "s1", samples)]) fails json.Error { .. }
+}
