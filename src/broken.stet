@@ -2,11 +2,10 @@
 // draws nothing. Those are fewer than `lasting` builds in a row, each under half of the time before
 // the slowdown, after which the slow time returns.
 import ./coverage { Coverage, Probe }
+import ./criteria { Criteria, is_slower, min_builds }
 import ./history { Measurement, median_time }
 import ./levels { Level, estimate_noise, find_levels, log_time, noise_ceiling, with_caution }
 import ./report { Nanoseconds }
-import ./shape { Criteria }
-import ./slowdown { is_slower, min_builds }
 
 // A series without its broken builds. It's final only when there are no probes.
 pub data Working { series: List<Measurement>, probes: List<Probe> = [] }

@@ -1,6 +1,7 @@
 // Decides what one series shows, and which further reports would settle its doubts.
 import ./broken
 import ./coverage { Coverage, Probe }
+import ./criteria { Criteria, is_slower, min_builds }
 import ./drift { estimate_drift, fit_lines }
 import ./flips { Explanation, TwoTimes }
 import ./history { Measurement, median_time }
@@ -8,9 +9,9 @@ import ./levels {
   Level, estimate_jitter, estimate_noise, log_step, log_time, noise_ceiling, noise_without_drift,
   plausible_splits, seems_noiseless, with_caution,
 }
-import ./shape { Criteria, Shape, without_blips }
+import ./shape { Shape, without_blips }
 import ./sides { Sides }
-import ./slowdown { Slowdown, establish, is_slower, min_builds }
+import ./slowdown { Slowdown, establish }
 
 // The most measurements that are weighed on each side of a jump.
 const window_size = 32

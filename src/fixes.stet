@@ -1,7 +1,8 @@
 // Leaves out the slowdowns that have been fixed since.
+import ./criteria { Percent, is_slower }
 import ./history { median_time }
 import ./search { Outcome, Slowed }
-import ./slowdown { Percent, Slowdown, is_slower }
+import ./slowdown { Slowdown }
 
 pub fn leave_out(take outcome: Outcome, min_rise: Percent) -> Outcome {
   // **Just the fixed slowdowns are left out,** and counted. All else is as it was.

@@ -2,10 +2,10 @@
 //
 // Levels are fitted without the blips, which can make a clean jump out of nothing but flips. So all
 // of this works on a series that still has its blips.
+import ./criteria { min_builds }
 import ./history { Measurement }
 import ./levels { Level }
 import ./report { Nanoseconds }
-import ./slowdown { min_builds }
 
 // A rise isn't believed if flips would line up like that, anywhere in the series, more often.
 const max_chance_of_flips = 0.001

@@ -9,6 +9,7 @@ import settings
 import system
 import ./archive { Archive }
 import ./build_server { BuildServer }
+import ./criteria { BuildCount, Criteria, Percent, min_builds }
 import ./fixes
 import ./json_output
 import ./known { Known }
@@ -16,8 +17,6 @@ import ./memory { Memory }
 import ./recap { Recap }
 import ./report { Report }
 import ./search { Outcome, Slowed }
-import ./shape { BuildCount, Criteria }
-import ./slowdown { Percent, min_builds }
 import ./text_output
 
 type Settle = Int where 0 <= it <= 1_000_000

@@ -2,11 +2,11 @@
 import tasks
 import ./broken
 import ./coverage { Coverage, Probe }
+import ./criteria { Criteria, min_builds }
 import ./examine { Undecided, is_drawn_from }
 import ./history { History, Measurement }
 import ./report { Report, Subject }
-import ./shape { Criteria }
-import ./slowdown { Slowdown, min_builds }
+import ./slowdown { Slowdown }
 
 // This also limits how many whole reports are in memory.
 const parallel_downloads = 8

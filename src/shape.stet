@@ -1,19 +1,9 @@
 // A series with its blips taken out: the spikes and dips that are known not to have lasted.
 import ./coverage { Coverage }
+import ./criteria { Criteria, min_builds }
 import ./drift { fit_lines }
 import ./history { Measurement, median_time }
 import ./levels { Level, find_levels, log_time }
-import ./slowdown { Percent, min_builds }
-
-// A slowdown counts if it's at least `min_rise`, and isn't over within `lasting` builds.
-pub data Criteria { min_rise: Percent, lasting: BuildCount }
-pub type BuildCount = Int where min_builds <= it <= 1_000_000
-
-// Returns `min_rise` as a difference between logarithms of times.
-pub fn Criteria.log_rise(self) -> F64 { (1.0 + F64(@min_rise) / 100.0).ln() }
-
-// Without a floor, a very steady shader would get a new level for each trifling change.
-pub fn Criteria.noise_floor(self) -> F64 { @log_rise() / 6.0 }
 
 pub data Shape { series: List<Measurement>, levels: List<Level>, noise: F64 }
 

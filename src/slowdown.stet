@@ -1,12 +1,8 @@
 // The evidence that a slowdown needs, and the builds that it lets us blame. The search can propose
 // anything, since only `establish` can make a Slowdown.
+import ./criteria { Percent, is_slower, min_builds }
 import ./history { Measurement, median_time }
 import ./report { Nanoseconds }
-
-// How many builds have to be measured on each side of a slowdown.
-pub const min_builds = 3
-
-pub type Percent = Int where 1 <= it <= 1000
 
 // The builds from `first` to `last`, including both.
 pub data Range { first: Size, last: Size } where first <= last
@@ -25,10 +21,6 @@ pub type Slowdown { pub readonly before: List<Measurement>, pub readonly after: 
 // No build is there twice, so a count of measurements is a count of builds.
 fn is_in_build_order(series: [Measurement]) -> Bool {
   every i in 1..series.size { series[i - 1].build < series[i].build }
-}
-
-pub fn is_slower(time: Nanoseconds, baseline: Nanoseconds, by_percent: Percent) -> Bool {
-  time * 100 >= baseline * (100 + by_percent)
 }
 
 pub spec fn Slowdown.has_three_slow_builds(self, min_rise: Percent) -> Bool {

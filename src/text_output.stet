@@ -1,11 +1,12 @@
 // The outcome of a search, for a person to read. `builds` has the id of each build.
 import printf
+import ./criteria { min_builds }
 import ./groups { Group }
 import ./history { Measurement, median_time }
 import ./recap { Recap }
 import ./report { Nanoseconds, Subject }
 import ./search { Doubtful, Outcome, Slowed }
-import ./slowdown { Range, min_builds, percent_change }
+import ./slowdown { Range, percent_change }
 
 pub fn render(outcome: Outcome, builds: [Text], recap: Recap? = none) -> Text {
   var lines = List<Text>(), known_lines = List<Text>()

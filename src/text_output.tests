@@ -1,5 +1,5 @@
+import ./criteria { Criteria }
 import ./report { Report, Run, Timing }
-import ./shape { Criteria }
 
 // Each shader has a time for each of eight builds, where 0 means that it has no result.
 fn rendered(shaders: [(Str, [Int; 8])]) -> Text {
