@@ -3,6 +3,7 @@ import ./broken
 import ./coverage { Coverage, Probe }
 import ./criteria { Criteria, is_slower, min_builds }
 import ./drift { estimate_drift, fit_lines }
+import ./extent { find_extent }
 import ./flips { Explanation, TwoTimes }
 import ./history { Measurement, median_time }
 import ./levels {
@@ -20,10 +21,6 @@ const window_size = 32
 // more, since a few jumps in a short series look like noise.
 const steady_series_size = 8
 const noisy_series_size = 24
-
-// How many reports in a row have to lack a series to show that it has broken off. Fewer may only
-// mean that its machine skipped a build.
-const break_size = 3
 
 // About how many of a slowdown's first `lasting` builds are checked to see that it wasn't fixed.
 const recovery_checks = 8
@@ -73,7 +70,13 @@ type Examination {
   criteria: Criteria,
 }
 
-pub fn examine(series: [Measurement], coverage: Coverage, criteria: Criteria) -> Findings {
+// `has_run` says whether the series' machine timed any shader at all in a build.
+pub fn examine(
+  series: [Measurement],
+  coverage: Coverage,
+  criteria: Criteria,
+  has_run: fn(Size) -> Bool,
+) -> Findings {
   require not series.is_empty()
 
   // All of the evidence for a slowdown or an undecided rise comes from this one series.
@@ -81,9 +84,13 @@ pub fn examine(series: [Measurement], coverage: Coverage, criteria: Criteria) ->
   claim every rise in result.undecided { is_drawn_from(rise.before, rise.after, series) }
   claim every found in result.slowdowns { found.has_three_slow_builds(criteria.min_rise) }
 
+  // Seeking a machine takes a round for each build, and judging the series in each would be slow.
+  extent = find_extent(series, coverage, criteria, has_run)
+  if extent.is_seeking_machine { return Findings { probes: extent.probes } }
+
   working = broken.set_aside(series, coverage, criteria)
   var findings = judge_series(working.series, coverage, criteria)
-  var probes = end_probes(series, coverage, criteria) + working.probes + findings.probes
+  var probes = extent.probes + working.probes + findings.probes
 
   // One fast result at the end may be a stray, so it mustn't clear anything. But it can't just be
   // dropped, since in a noisy series it may be one of the slow builds that a slowdown needs.
@@ -177,121 +184,6 @@ pub spec fn is_drawn_from(
   series: [Measurement],
 ) -> Bool {
   (every earlier in before { series.has(earlier) }) and (every later in after { series.has(later) })
-}
-
-// Finds where a series starts and ends, and only then fills in the builds there.
-fn end_probes(series: [Measurement], coverage: Coverage, criteria: Criteria) -> List<Probe> {
-  var probes = edge_probes(series, coverage, criteria)
-  if probes.is_empty() and is_intermittent(series, coverage) {
-    probes = resumption_probes(series, coverage, criteria, _ => true)
-  }
-
-  if not probes.is_empty() or series.size == 1 { return probes }
-  if opening_probe(series, coverage, criteria) is some(probe) { probes.push(probe) }
-  if closing_probe(series, coverage, criteria) is some(probe) { probes.push(probe) }
-  probes
-}
-
-// A series breaks off where its source or its setup changes, and nothing beyond can be compared
-// with it. So a slowdown just before the break shows only if we find where the break is.
-fn edge_probes(series: [Measurement], coverage: Coverage, criteria: Criteria) -> List<Probe> {
-  var probes = List<Probe>()
-  for i, measurement in series {
-    build = measurement.build
-    if is_break(series, i, criteria)
-        and coverage.report_before(build) is some(other)
-        and (i == 0 or series[i - 1].build < other)
-        and (coverage.bisect(other + 1, build) else coverage.fill_before(build, break_size))
-          is some(probe) {
-      probes.push(probe)
-    }
-
-    if is_break(series, i + 1, criteria)
-        and coverage.report_after(build) is some(other)
-        and (i + 1 == series.size or other < series[i + 1].build)
-        and (coverage.bisect(build + 1, other) else coverage.fill_after(build, break_size))
-          is some(probe) {
-      probes.push(probe)
-    }
-  }
-
-  probes
-}
-
-// Returns whether a series is often missing from the report after one that has it, as when its
-// shader is only timed at night.
-fn is_intermittent(series: [Measurement], coverage: Coverage) -> Bool {
-  var lapses = 0
-  for i in 1..series.size {
-    if coverage.report_after(series[i - 1].build) != series[i].build { lapses += 1 }
-  }
-
-  lapses > 0 and 4 * lapses >= series.size - 1
-}
-
-// Looks for a series beyond each break, across a gap of up to `lasting` builds, farthest first.
-// It waits until the next report there is known. `may_be_pause` is given that one's build, and says
-// whether to look.
-pub fn resumption_probes(
-  series: [Measurement],
-  coverage: Coverage,
-  criteria: Criteria,
-  may_be_pause: fn(Size) -> Bool,
-) -> List<Probe> {
-  var probes = List<Probe>()
-  reach = criteria.lasting + 1
-  for i, measurement in series {
-    build = measurement.build
-    start = max(build - reach, 0)
-    end = min(build + 1 + reach, coverage.statuses.size)
-    if is_break(series, i, criteria)
-        and coverage.report_before(build) is some(other)
-        and coverage.are_neighbors(build, other)
-        and may_be_pause(other)
-        and coverage.bisect(start, build) is some(probe) {
-      probes.push(Probe { ..probe, aim: start })
-    }
-
-    if is_break(series, i + 1, criteria)
-        and coverage.report_after(build) is some(other)
-        and coverage.are_neighbors(build, other)
-        and may_be_pause(other)
-        and coverage.bisect(build + 1, end) is some(probe) {
-      probes.push(Probe { ..probe, aim: end - 1 })
-    }
-  }
-
-  probes
-}
-
-// Returns whether this position is at an end, or follows a gap that could hide a lasting slowdown.
-fn is_break(series: [Measurement], position: Size, criteria: Criteria) -> Bool {
-  if position == 0 or position == series.size { return true }
-  series[position].build - series[position - 1].build > criteria.lasting
-}
-
-// Nothing comes before a series' first measurement to show that it's a spike, and as a baseline a
-// spike would hide an early slowdown. So the builds after it are filled in until three are
-// measured. That's given up once `lasting` reports have been seen there, or a series that breaks
-// off at once would cost every report until it resumed.
-fn opening_probe(series: [Measurement], coverage: Coverage, criteria: Criteria) -> Probe? {
-  opening = series.first_items(min_builds)
-  (start, end) = (opening[0].build, opening[opening.size - 1].build)
-  if coverage.statuses[start..end].count(status => status is :reported) >= criteria.lasting {
-    return none
-  }
-
-  Probe { ..try coverage.bisect(start, end), aim: start }
-}
-
-// A stray fast time in a series' last measurement would hide a slowdown that began since the one
-// before. So the result just before it is measured too, unless the series had broken off there.
-fn closing_probe(series: [Measurement], coverage: Coverage, criteria: Criteria) -> Probe? {
-  last = series.size - 1
-  if is_break(series, last, criteria) { return none }
-
-  probe = try coverage.bisect(series[last - 1].build + 1, series[last].build)
-  Probe { ..probe, aim: probe.end - 1 }
 }
 
 // Small changes and drift can keep a jump from getting a level of its own while the series is

@@ -5,7 +5,7 @@ import ./samples { coverage_of, flipping_times, series_of }
 fn findings_of(times: [Int]) -> Findings {
   unasked = List.filled_by(times.size, build => build).filter(build => times[build] < 0)
   series = series_of(times.map(time => max(time, 0)))
-  examine(series, coverage_of(times, unasked), Criteria { min_rise: 5, lasting: 5 })
+  examine(series, coverage_of(times, unasked), Criteria { min_rise: 5, lasting: 5 }, _ => true)
 }
 
 fn suspects(times: [Int]) -> List<(Size, Size)> {
@@ -89,7 +89,8 @@ test "a last result that's only a little faster still counts as a slow build" {
 test "it looks for the ends of a series that other reports don't have" {
   // Builds 0 and 8 have reports, but of another source.
   coverage = coverage_of([100; 9], unasked: [1, 2, 3, 5, 6, 7])
-  findings = examine(series_of([0, 0, 0, 0, 100]), coverage, Criteria { min_rise: 5, lasting: 5 })
+  findings =
+    examine(series_of([0, 0, 0, 0, 100]), coverage, Criteria { min_rise: 5, lasting: 5 }, _ => true)
   expect findings.probes.map(probe => probe.aim) == [2, 6]
 }
 
@@ -113,7 +114,12 @@ test "with every build measured, fewer than 1 in 200 flipping shaders get a buil
   slow_share = each(0.1, 0.5, 0.9)
   for _ in 0..400 {
     times = flipping_times(edit rng, 1000, slow_share)
-    findings = examine(series_of(times), coverage_of(times), Criteria { min_rise: 5, lasting: 23 })
+    findings = examine(
+      series_of(times),
+      coverage_of(times),
+      Criteria { min_rise: 5, lasting: 23 },
+      _ => true,
+    )
     if not findings.slowdowns.is_empty() { blamed += 1 }
   }
 

@@ -3,7 +3,7 @@ import tasks
 import ./broken
 import ./coverage { Coverage, Probe }
 import ./criteria { Criteria, min_builds }
-import ./examine { Undecided, is_drawn_from }
+import ./examine { Findings, Undecided, is_drawn_from }
 import ./history { History, Measurement }
 import ./report { Report, Subject }
 import ./slowdown { Slowdown }
@@ -137,21 +137,16 @@ fn Search.doubts(self, subjects: [Subject]) -> (List<Subject>, List<Probe>) {
   var doubters = List<Subject>(), probes = Set<Probe>()
   for subject in subjects {
     series = @history.series.get(subject) else panic("each subject came from the history")
-
-    // A report that lacks the whole setup doesn't end a series, since its machine may be idle.
-    var wanted = examine.resumption_probes(series, @coverage, @criteria, build => {
-      not @history.has_run(subject.setup, build)
-    })
-
-    if wanted.is_empty() {
-      wanted = examine.examine(series, @coverage, @criteria).probes
-    }
-
+    wanted = @examine(subject, series).probes
     if not wanted.is_empty() { doubters.push(subject) }
     probes.extend(wanted)
   }
 
   (doubters, probes.keys())
+}
+
+fn Search.examine(self, subject: Subject, series: [Measurement]) -> Findings {
+  examine.examine(series, @coverage, @criteria, build => @history.has_run(subject.setup, build))
 }
 
 // Gets a report for each probe, trying its builds in turn until one has results.
@@ -266,7 +261,7 @@ fn Search.outcome(self) -> Outcome {
   }
 
   for subject, series in @history.series {
-    findings = examine.examine(series, @coverage, @criteria)
+    findings = @examine(subject, series)
     for slowdown in findings.slowdowns {
       working = broken.set_aside(series, @coverage, @criteria).series
       outcome.slowed.push(Slowed { subject, slowdown, newest: copy working.last_items(3) })
