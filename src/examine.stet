@@ -5,7 +5,7 @@ import ./criteria { Criteria, is_slower, min_builds }
 import ./drift { estimate_drift, fit_lines }
 import ./extent { find_extent }
 import ./flips { Explanation, TwoTimes }
-import ./history { Measurement, median_time }
+import ./history { Measurement }
 import ./levels {
   Level, estimate_jitter, estimate_noise, log_step, log_time, noise_ceiling, noise_without_drift,
   plausible_splits, seems_noiseless, with_caution,
@@ -48,17 +48,14 @@ const max_chance_of_spikes = 0.0001
 // If more of a series' measurements than this are blips, they're its ordinary noise.
 const max_blip_rate = 0.25
 
-// A rise that the archive has too few results to confirm or to dismiss.
-pub data Undecided { before: List<Measurement>, after: List<Measurement> }
-
 // The slowdowns and the undecided rises are final only when there are no probes.
 pub data Findings {
   slowdowns: List<Slowdown> = [],
-  undecided: List<Undecided> = [],
+  undecided: List<Sides> = [],
   probes: List<Probe> = [],
 }
 
-type Verdict = no_slowdown | slowed(Slowdown) | undecided(Undecided) | needs(Probe)
+type Verdict = no_slowdown | slowed(Slowdown) | undecided(Sides) | needs(Probe)
 
 type Examination {
   series: [Measurement],
@@ -80,8 +77,8 @@ pub fn examine(
   require not series.is_empty()
 
   // All of the evidence for a slowdown or an undecided rise comes from this one series.
-  claim every found in result.slowdowns { is_drawn_from(found.before, found.after, series) }
-  claim every rise in result.undecided { is_drawn_from(rise.before, rise.after, series) }
+  claim every found in result.slowdowns { found.sides.is_drawn_from(series) }
+  claim every rise in result.undecided { rise.is_drawn_from(series) }
   claim every found in result.slowdowns { found.has_three_slow_builds(criteria.min_rise) }
 
   // Seeking a machine takes a round for each build, and judging the series in each would be slow.
@@ -114,8 +111,8 @@ fn Findings.gravity(self) -> (Int, Int) {
 }
 
 fn judge_series(series: [Measurement], coverage: Coverage, criteria: Criteria) -> Findings {
-  claim every found in result.slowdowns { is_drawn_from(found.before, found.after, series) }
-  claim every rise in result.undecided { is_drawn_from(rise.before, rise.after, series) }
+  claim every found in result.slowdowns { found.sides.is_drawn_from(series) }
+  claim every rise in result.undecided { rise.is_drawn_from(series) }
   claim every found in result.slowdowns { found.has_three_slow_builds(criteria.min_rise) }
 
   var findings = Findings {}
@@ -178,14 +175,6 @@ fn blip_rate(series: [Measurement], shape: Shape) -> F64 {
   F64(series.size - shape.series.size) / F64(series.size)
 }
 
-pub spec fn is_drawn_from(
-  before: [Measurement],
-  after: [Measurement],
-  series: [Measurement],
-) -> Bool {
-  (every earlier in before { series.has(earlier) }) and (every later in after { series.has(later) })
-}
-
 // Small changes and drift can keep a jump from getting a level of its own while the series is
 // sparse. So a step between two measurements is narrowed too, if it's unusual and may be large
 // enough. It's one at a time, since the builds there may show that such steps are only noise.
@@ -213,8 +202,8 @@ fn Examination.step_probe(self) -> Probe? {
 // Judges the change into the level at `index`. Narrowing costs the most downloads, so it waits
 // until the rise is known to be lasting and more than noise.
 fn Examination.judge_change(self, index: Size) -> Verdict {
-  claim if result is :slowed(found) { is_drawn_from(found.before, found.after, @shape.series) }
-  claim if result is :undecided(rise) { is_drawn_from(rise.before, rise.after, @shape.series) }
+  claim if result is :slowed(found) { found.sides.is_drawn_from(@shape.series) }
+  claim if result is :undecided(rise) { rise.is_drawn_from(@shape.series) }
   claim if result is :slowed(found) { found.has_three_slow_builds(@criteria.min_rise) }
 
   split = @shape.levels[index].start
@@ -236,7 +225,7 @@ fn Examination.judge_change(self, index: Size) -> Verdict {
     return @strengthen(start, split, end)
   }
 
-  times = TwoTimes { fast: median_time(sides.before), slow: median_time(sides.after) }
+  times = TwoTimes { fast: sides.time_before(), slow: sides.time_after() }
   (first_split, last_split) =
     plausible_splits(@shape.series[start..end], split - start, times.fast, times.slow, @shape.noise)
   fast = @shape.series[start..start + first_split]
@@ -244,7 +233,7 @@ fn Examination.judge_change(self, index: Size) -> Verdict {
   if @narrowing_probe(fast, slow) is some(probe) { return :needs(probe) }
   if min(fast.size, slow.size) < min_builds { return @strengthen(start, split, end) }
 
-  near = @near(Sides { before: fast, after: slow })
+  near = @near(Sides { before: copy fast, after: copy slow })
   if @objection(index, near, noise) is some(verdict) { return verdict }
   if @recovery_probe(slow[0].build) is some(probe) { return :needs(probe) }
   if @lookback_probe(near) is some(probe) { return :needs(probe) }
@@ -257,7 +246,7 @@ fn Examination.judge_change(self, index: Size) -> Verdict {
     :jump => {}
   }
 
-  found = establish(near.before, near.after, @criteria.min_rise)
+  found = establish(near, @criteria.min_rise)
   :slowed(found else return @strengthen(start, split, end))
 }
 
@@ -268,24 +257,24 @@ fn Examination.window(self, index: Size) -> (Size, Size) {
 }
 
 fn Examination.sides(self, start: Size, split: Size, end: Size) -> Sides {
-  Sides { before: @shape.series[start..split], after: @shape.series[split..end] }
+  Sides { before: copy @shape.series[start..split], after: copy @shape.series[split..end] }
 }
 
 // Levels are fitted with at least the floor's noise. With less than that, they may hide changes.
 fn Examination.steady(self, sides: Sides, noise: F64) -> Sides {
-  claim result.is_drawn_from(sides)
+  claim result.is_part_of(sides)
 
   if noise < @shape.noise { sides.steady(noise, @coverage) } else { sides }
 }
 
 fn Examination.near(self, sides: Sides) -> Sides {
-  claim result.is_drawn_from(sides)
+  claim result.is_part_of(sides)
 
   sides.near(@criteria.lasting, @coverage)
 }
 
 fn Examination.is_speedup(self, sides: Sides) -> Bool {
-  is_slower(median_time(sides.before), median_time(sides.after), @criteria.min_rise)
+  is_slower(sides.time_before(), sides.time_after(), @criteria.min_rise)
 }
 
 // One or two measurements can understate a rise, so half the minimum is enough to ask for more.
@@ -304,9 +293,7 @@ fn Examination.deserves_a_look(self, sides: Sides, noise: F64) -> Bool {
 // Weighs a rise that's been narrowed by the builds next to it. Returns none if they bear it out.
 fn Examination.objection(self, index: Size, near: Sides, noise: F64) -> Verdict? {
   claim result is not some(:slowed(_))
-  claim if result is some(:undecided(rise)) {
-    rise.before == near.before and rise.after == near.after
-  }
+  claim if result is some(:undecided(rise)) { rise == near }
 
   is_large = near.is_large(@criteria.min_rise)
   may_be_creep = @may_be_creep(index, noise)
@@ -318,7 +305,7 @@ fn Examination.objection(self, index: Size, near: Sides, noise: F64) -> Verdict?
 
   jitter = estimate_jitter(@around(near.after[0].build), @coverage)
   if not may_be_creep and @has_large_step(near, step_allowance * jitter) { return none }
-  :undecided(Undecided { before: copy near.before, after: copy near.after })
+  :undecided(near)
 }
 
 // A creep is fitted with one level after another, and noise can make any of those steps look sharp.
@@ -376,7 +363,7 @@ fn Examination.stands_out(self, sides: Sides, noise: F64) -> Bool {
 
 // The run of slow builds doesn't end with `after`, if whatever follows is slow too.
 fn Examination.may_be_spikes(self, sides: Sides) -> Bool {
-  (baseline, after) = (median_time(sides.before), sides.after)
+  (baseline, after) = (sides.time_before(), sides.after)
   rest = @series[@position(after[after.size - 1].build + 1)..]
   still_slow =
     rest.find_where(later => not is_slower(later.time, baseline, @criteria.min_rise)) else rest.size
@@ -400,7 +387,7 @@ fn Examination.with_blips(self, level: Level) -> Level {
 // This starts from the slower.
 fn cautious_rise(sides: Sides) -> F64 {
   times = sides.before.map(measurement => measurement.time).sorted()
-  log_time(median_time(sides.after)) - log_time(times[times.size / 2])
+  log_time(sides.time_after()) - log_time(times[times.size / 2])
 }
 
 // A peak or a dip that isn't yet known to have lasted needs a closer look at its ends, if it
@@ -451,7 +438,7 @@ fn Examination.strengthen(self, start: Size, split: Size, end: Size) -> Verdict 
     return :needs(probe)
   }
 
-  :undecided(Undecided { before: copy before, after: copy after })
+  :undecided(Sides { before: copy before, after: copy after })
 }
 
 // Bisects the suspect builds. Then it fills in the nearest few on each side, since one stray
@@ -480,7 +467,7 @@ fn Examination.recovery_probe(self, first_slow: Size) -> Probe? {
 // A time that more than doubles may be a return from broken builds. They, and a slowdown that came
 // before them, could each fit between two surveyed builds. So those are checked in the same way.
 fn Examination.lookback_probe(self, sides: Sides) -> Probe? {
-  if 2 * median_time(sides.before) >= median_time(sides.after) { return none }
+  if 2 * sides.time_before() >= sides.time_after() { return none }
 
   end = sides.after[0].build
   start = max(end - 2 * @criteria.lasting, @series[0].build)

@@ -2,7 +2,7 @@
 import ./criteria { Percent, is_slower }
 import ./history { median_time }
 import ./search { Outcome, Slowed }
-import ./slowdown { Slowdown }
+import ./sides { Sides }
 
 pub fn leave_out(take outcome: Outcome, min_rise: Percent) -> Outcome {
   // **Just the fixed slowdowns are left out,** and counted. All else is as it was.
@@ -22,9 +22,9 @@ pub fn leave_out(take outcome: Outcome, min_rise: Percent) -> Outcome {
 
 // Whether a time is less than `min_rise` above the time before the slowdown, and below halfway to
 // the time after it.
-spec fn is_fast_again(time: Int, slowdown: Slowdown, min_rise: Int) -> Bool {
-  100 * (time - slowdown.time_before()) < min_rise * slowdown.time_before()
-    and 2 * time < slowdown.time_before() + slowdown.time_after()
+spec fn is_fast_again(time: Int, sides: Sides, min_rise: Int) -> Bool {
+  100 * (time - sides.time_before()) < min_rise * sides.time_before()
+    and 2 * time < sides.time_before() + sides.time_after()
 }
 
 // Returns whether the time now is less than `min_rise` above the time before the slowdown, and
@@ -32,14 +32,15 @@ spec fn is_fast_again(time: Int, slowdown: Slowdown, min_rise: Int) -> Bool {
 pub fn is_fixed(slowed: Slowed, min_rise: Percent) -> Bool {
   // **One fast measurement is never enough,** and two of the three newest always are.
   claim result
-    == (slowed.newest.count(newer => is_fast_again(newer.time, slowed.slowdown, min_rise)) >= 2)
+    == (slowed.newest.count(newer => is_fast_again(newer.time, slowed.slowdown.sides, min_rise))
+      >= 2)
 
   // **A shader that's still as slow is never called fixed,** whatever one stray time says.
-  claim if slowed.newest.count(newer => newer.time >= slowed.slowdown.time_after()) >= 2 {
+  claim if slowed.newest.count(newer => newer.time >= slowed.slowdown.sides.time_after()) >= 2 {
     not result
   }
 
   now = median_time(slowed.newest)
-  (before, after) = (slowed.slowdown.time_before(), slowed.slowdown.time_after())
+  (before, after) = (slowed.slowdown.sides.time_before(), slowed.slowdown.sides.time_after())
   not is_slower(now, before, min_rise) and (now - before).abs() < (now - after).abs()
 }

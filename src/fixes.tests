@@ -1,10 +1,12 @@
 import ./report { Subject }
 import ./samples { series_of }
+import ./slowdown
 
 // A shader that went from 1000 ns to `after`, and whose newest measurements are `newest`.
 fn slowed_to(after: Int, newest: [Int; 3]) -> Slowed {
   series = series_of(List.filled(3, 1000) + List.filled(3, after) + newest)
-  found = slowdown.establish(series[..3], series[3..6], 5) else panic("it's a clear jump")
+  sides = Sides { before: copy series[..3], after: copy series[3..6] }
+  found = slowdown.establish(sides, 5) else panic("it's a clear jump")
   subject = Subject { setup: Frozen.of([]), shader: "w", source: "s1" }
   Slowed { subject, slowdown: found, newest: copy series[6..] }
 }

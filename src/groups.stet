@@ -53,7 +53,7 @@ pub fn group(all_slowed: [Slowed]) -> List<Group> {
 
 // The narrowest ranges come first, so that they found the groups.
 fn rank(slowed: Slowed) -> (Int, F64) {
-  (slowed.slowdown.suspects().size(), -slowed.slowdown.percent())
+  (slowed.slowdown.suspects().size(), -slowed.slowdown.sides.percent())
 }
 
 // Places all the slowdowns of one range. A range that overlaps several groups could belong to any

@@ -1,9 +1,11 @@
 import ./report { Subject }
 import ./samples { series_of }
+import ./sides { Sides }
 
 fn slowed_in(shader: Str, first: Int, last: Int, time: Int = 120) -> Slowed {
   series = series_of(List.filled(first, 100) + List.filled(last - first, 0) + [time, time, time])
-  found = slowdown.establish(series[..first], series[first..], 5) else panic("it's a clear jump")
+  sides = Sides { before: copy series[..first], after: copy series[first..] }
+  found = slowdown.establish(sides, 5) else panic("it's a clear jump")
   subject = Subject { setup: Frozen.of([]), shader, source: "s1" }
   Slowed { subject, slowdown: found, newest: copy series[first..] }
 }

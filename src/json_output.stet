@@ -5,6 +5,7 @@ import ./history { Measurement, median_time }
 import ./recap { Recap }
 import ./report { Nanoseconds, Subject }
 import ./search { Outcome, Slowed }
+import ./sides { Sides }
 import ./slowdown { Range }
 
 data Output is Json { groups: List<Group>, undecided: List<Change>, summary: Summary }
@@ -50,9 +51,7 @@ pub fn render(outcome: Outcome, builds: [Text], recap: Recap?) -> Text {
         slowed => established_change(slowed, builds, recap)
       ),
     }),
-    undecided: outcome.doubtful.map(doubtful => {
-      change_of(doubtful.subject, doubtful.rise.before, doubtful.rise.after, builds)
-    }),
+    undecided: outcome.doubtful.map(doubtful => change_of(doubtful.subject, doubtful.rise, builds)),
     summary: Summary {
       builds: builds.size,
       reports: outcome.coverage.count(:reported),
@@ -73,25 +72,20 @@ pub fn render(outcome: Outcome, builds: [Text], recap: Recap?) -> Text {
 
 fn established_change(slowed: Slowed, builds: [Text], recap: Recap?) -> Change {
   Change {
-    ..change_of(slowed.subject, slowed.slowdown.before, slowed.slowdown.after, builds),
+    ..change_of(slowed.subject, slowed.slowdown.sides, builds),
     suspects: suspects_of(slowed.slowdown.suspects(), builds),
     latest: point_of(slowed.latest(), builds),
     known: recap?.known.has(slowed, builds),
   }
 }
 
-fn change_of(
-  subject: Subject,
-  before: [Measurement],
-  after: [Measurement],
-  builds: [Text],
-) -> Change {
+fn change_of(subject: Subject, sides: Sides, builds: [Text]) -> Change {
   Change {
     shader: subject.shader,
     source: subject.source,
     setup: Map.of_pairs(subject.setup),
-    before: side_of(before, builds),
-    after: side_of(after, builds),
+    before: side_of(sides.before, builds),
+    after: side_of(sides.after, builds),
   }
 }
 

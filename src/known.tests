@@ -1,4 +1,5 @@
 import ./history { Measurement }
+import ./sides { Sides }
 import ./slowdown
 
 fn subject_of(shader: Str, source: Str = "s1", gpu: Str = "A") -> Subject {
@@ -10,7 +11,7 @@ fn subject_of(shader: Str, source: Str = "s1", gpu: Str = "A") -> Subject {
 fn slowed_at(first: Size, last: Size, subject: Subject = subject_of("w")) -> Slowed {
   before = List.filled_by(3, i => Measurement { build: first - 3 + i, time: 10, sample_count: 1 })
   after = List.filled_by(3, i => Measurement { build: last + i, time: 20, sample_count: 1 })
-  found = slowdown.establish(before, after, 5) else panic("it doubles")
+  found = slowdown.establish(Sides { before, after }, 5) else panic("it doubles")
   Slowed { subject, slowdown: found, newest: after }
 }
 

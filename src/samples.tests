@@ -3,6 +3,7 @@ import random
 import ./coverage { Coverage }
 import ./history { Measurement }
 import ./report { Nanoseconds }
+import ./sides { Sides }
 
 // Returns a measurement for each of the builds 0, 1, 2 and so on. A time of 0 leaves a build out.
 pub fn series_of(times: [Int]) -> List<Measurement> {
@@ -33,4 +34,10 @@ pub fn coverage_of(times: [Int], unasked: [Int] = []) -> Coverage {
   }
 
   coverage
+}
+
+// The change is just before the measurement at `split`.
+pub fn sides_of(times: [Int], split: Size) -> Sides {
+  series = series_of(times)
+  Sides { before: copy series[..split], after: copy series[split..] }
 }

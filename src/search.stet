@@ -3,9 +3,10 @@ import tasks
 import ./broken
 import ./coverage { Coverage, Probe }
 import ./criteria { Criteria, min_builds }
-import ./examine { Findings, Undecided, is_drawn_from }
+import ./examine { Findings }
 import ./history { History, Measurement }
 import ./report { Report, Subject }
+import ./sides { Sides }
 import ./slowdown { Slowdown }
 
 // This also limits how many whole reports are in memory.
@@ -18,7 +19,8 @@ pub data Slowed { subject: Subject, slowdown: Slowdown, newest: List<Measurement
 
 pub fn Slowed.latest(self) -> Measurement { @newest[2] }
 
-pub data Doubtful { subject: Subject, rise: Undecided }
+// A rise that the archive has too few results to confirm or to dismiss.
+pub data Doubtful { subject: Subject, rise: Sides }
 
 pub data Outcome {
   coverage: Coverage,
@@ -82,8 +84,8 @@ pub fn run<E>(
   // source.
   claim if succeeds {
     every slowed in result.slowed {
-      were_measured(slowed.subject, slowed.slowdown.before)
-        and were_measured(slowed.subject, slowed.slowdown.after)
+      were_measured(slowed.subject, slowed.slowdown.sides.before)
+        and were_measured(slowed.subject, slowed.slowdown.sides.after)
         and were_measured(slowed.subject, slowed.newest)
     }
   }
@@ -238,14 +240,13 @@ fn Search.outcome(self) -> Outcome {
   // Each finding is named after the series that its measurements came from.
   claim every slowed in result.slowed {
     @history.series.get(slowed.subject) is some(series)
-      and is_drawn_from(slowed.slowdown.before, slowed.slowdown.after, series)
+      and slowed.slowdown.sides.is_drawn_from(series)
       and slowed.newest.all(measurement => series.has(measurement))
       and broken.set_aside(series, @coverage, @criteria).series.last_items(3) == slowed.newest
   }
 
   claim every doubtful in result.doubtful {
-    @history.series.get(doubtful.subject) is some(series)
-      and is_drawn_from(doubtful.rise.before, doubtful.rise.after, series)
+    @history.series.get(doubtful.subject) is some(series) and doubtful.rise.is_drawn_from(series)
   }
 
   claim every slowed in result.slowed { slowed.slowdown.has_three_slow_builds(@criteria.min_rise) }

@@ -367,7 +367,7 @@ fn search_times(times: [Int], criteria: Criteria = defaults) -> Outcome {
 fn Outcome.arrows(self) -> List<(Int, Int, Int)> {
   @slowed.map(slowed => {
     found = slowed.slowdown
-    (Int(found.suspects().last), Int(found.time_before()), Int(found.time_after()))
+    (Int(found.suspects().last), Int(found.sides.time_before()), Int(found.sides.time_after()))
   })
 }
 

@@ -5,21 +5,34 @@ import ./coverage { Coverage }
 import ./criteria { Percent, is_slower, min_builds }
 import ./history { Measurement, median_time }
 import ./levels { find_levels, least_noise, log_time }
+import ./report { Nanoseconds }
 
 // A median's standard error is this many times a mean's.
 const median_error_ratio = 1.25
 
 // Each side has its oldest build first.
-pub data Sides { before: [Measurement], after: [Measurement] }
+pub data Sides { before: List<Measurement>, after: List<Measurement> }
+
+pub spec fn Sides.is_drawn_from(self, series: [Measurement]) -> Bool {
+  (every earlier in @before { series.has(earlier) })
+    and (every later in @after { series.has(later) })
+}
+
+pub fn Sides.time_before(self) -> Nanoseconds { median_time(@before) }
+
+pub fn Sides.time_after(self) -> Nanoseconds { median_time(@after) }
+
+pub fn Sides.percent(self) -> F64 {
+  (from, to) = (@time_before(), @time_after())
+  100.0 * F64(to - from) / F64(from)
+}
 
 pub fn Sides.has_enough_builds(self) -> Bool { min(@before.size, @after.size) >= min_builds }
 
-pub fn Sides.log_rise(self) -> F64 {
-  log_time(median_time(@after)) - log_time(median_time(@before))
-}
+pub fn Sides.log_rise(self) -> F64 { log_time(@time_after()) - log_time(@time_before()) }
 
 pub fn Sides.is_large(self, min_rise: Percent) -> Bool {
-  is_slower(median_time(@after), median_time(@before), min_rise)
+  is_slower(@time_after(), @time_before(), min_rise)
 }
 
 // Returns the standard error of `log_rise`.
@@ -27,7 +40,8 @@ pub fn Sides.error(self, noise: F64) -> F64 {
   median_error_ratio * noise * (1.0 / F64(@before.size) + 1.0 / F64(@after.size)).sqrt()
 }
 
-pub spec fn Sides.is_drawn_from(self, other: Sides) -> Bool {
+// Whether each side has only measurements from the same side of `other`.
+pub spec fn Sides.is_part_of(self, other: Sides) -> Bool {
   (every earlier in @before { other.before.has(earlier) })
     and (every later in @after { other.after.has(later) })
 }
@@ -35,7 +49,7 @@ pub spec fn Sides.is_drawn_from(self, other: Sides) -> Bool {
 // Cuts each side short at any further change, however small, that this much noise can't explain.
 // It keeps the nearest three even so, once there's no build left to ask about between them.
 pub fn Sides.steady(self, noise: F64, coverage: Coverage) -> Sides {
-  claim result.is_drawn_from(self)
+  claim result.is_part_of(self)
 
   @nearest(outward => {
     steady = find_levels(outward, max(noise, least_noise))[0].size()
@@ -45,7 +59,7 @@ pub fn Sides.steady(self, noise: F64, coverage: Coverage) -> Sides {
 
 // Cuts each side short after `lasting` builds, or later if no build has been passed over so far.
 pub fn Sides.near(self, lasting: Size, coverage: Coverage) -> Sides {
-  claim result.is_drawn_from(self)
+  claim result.is_part_of(self)
 
   @nearest(outward => {
     near = outward.count(other => (other.build - outward[0].build).abs() < lasting)
@@ -55,11 +69,11 @@ pub fn Sides.near(self, lasting: Size, coverage: Coverage) -> Sides {
 
 // `count` is given each side, starting from the change, and says how much of it to keep.
 fn Sides.nearest(self, count: fn([Measurement]) -> Size) -> Sides {
-  claim result.is_drawn_from(self)
+  claim result.is_part_of(self)
 
   Sides {
-    before: @before.last_items(count(@before.reversed())),
-    after: @after.first_items(count(@after)),
+    before: copy @before.last_items(count(@before.reversed())),
+    after: copy @after.first_items(count(@after)),
   }
 }
 

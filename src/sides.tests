@@ -1,4 +1,4 @@
-import ./samples { coverage_of, series_of }
+import ./samples { coverage_of, series_of, sides_of }
 
 fn Sides.builds(self) -> List<Size> { (@before + @after).map(measurement => measurement.build) }
 
@@ -7,7 +7,7 @@ fn builds_kept(times: [Int], cut: fn(Sides, Coverage) -> List<Size>) -> List<Siz
   series = series_of(times)
   split = series.partition_point(measurement => measurement.time < 2000)
   unasked = List.filled_by(times.size, build => build).filter(build => times[build] == 0)
-  cut(Sides { before: series[..split], after: series[split..] }, coverage_of(times, unasked))
+  cut(sides_of(times, split), coverage_of(times, unasked))
 }
 
 fn steady_builds(times: [Int], noise: F64) -> List<Size> {

@@ -2,7 +2,7 @@
 // anything, since only `establish` can make a Slowdown.
 import ./criteria { Percent, is_slower, min_builds }
 import ./history { Measurement, median_time }
-import ./report { Nanoseconds }
+import ./sides { Sides }
 
 // The builds from `first` to `last`, including both.
 pub data Range { first: Size, last: Size } where first <= last
@@ -11,12 +11,12 @@ pub fn Range.size(self) -> Int { @last - @first + 1 }
 
 pub fn Range.overlaps(self, other: Range) -> Bool { @first <= other.last and other.first <= @last }
 
-// The measurements on both sides of a jump, oldest first.
-pub type Slowdown { pub readonly before: List<Measurement>, pub readonly after: List<Measurement> }
-  claim @before.size >= 3 and @after.size >= 3
-  claim is_in_build_order(@before) and is_in_build_order(@after)
-  claim @before[@before.size - 1].build < @after[0].build
-  claim median_time(@before) < median_time(@after)
+// The measurements on both sides of a jump.
+pub type Slowdown { pub readonly sides: Sides }
+  claim @sides.before.size >= 3 and @sides.after.size >= 3
+  claim is_in_build_order(@sides.before) and is_in_build_order(@sides.after)
+  claim @sides.before[@sides.before.size - 1].build < @sides.after[0].build
+  claim median_time(@sides.before) < median_time(@sides.after)
 
 // No build is there twice, so a count of measurements is a count of builds.
 fn is_in_build_order(series: [Measurement]) -> Bool {
@@ -24,37 +24,39 @@ fn is_in_build_order(series: [Measurement]) -> Bool {
 }
 
 pub spec fn Slowdown.has_three_slow_builds(self, min_rise: Percent) -> Bool {
-  @after.count(later => later.time * 100 >= median_time(@before) * (100 + min_rise)) >= 3
+  @sides.after.count(later => later.time * 100 >= median_time(@sides.before) * (100 + min_rise))
+    >= 3
 }
 
 // Returns a Slowdown if at least three of the later builds, and their median, are slower than the
 // earlier builds' median by `min_rise`.
-pub fn establish(before: [Measurement], after: [Measurement], min_rise: Percent) -> Slowdown? {
-  claim if result is some(found) { found.before == before and found.after == after }
+pub fn establish(sides: Sides, min_rise: Percent) -> Slowdown? {
+  claim if result is some(found) { found.sides == sides }
 
   // **One slow sample is never enough.** Three different builds are slower than the earlier median.
   claim if result is some(found) { found.has_three_slow_builds(min_rise) }
 
   // Evidence isn't refused if every later build is slower than every earlier one.
-  claim if before.size >= 3
-      and after.size >= 3
-      and is_in_build_order(before)
-      and is_in_build_order(after)
-      and before[before.size - 1].build < after[0].build
-      and before.all(
-        earlier => after.all(later => later.time * 100 >= earlier.time * (100 + min_rise))
+  claim if sides.before.size >= 3
+      and sides.after.size >= 3
+      and is_in_build_order(sides.before)
+      and is_in_build_order(sides.after)
+      and sides.before[sides.before.size - 1].build < sides.after[0].build
+      and sides.before.all(
+        earlier => sides.after.all(later => later.time * 100 >= earlier.time * (100 + min_rise))
       ) {
     result is not none
   }
 
-  if before.size < min_builds or after.size < min_builds { return none }
+  (before, after) = (sides.before[..], sides.after[..])
+  if not sides.has_enough_builds() { return none }
   if not (is_in_build_order(before) and is_in_build_order(after)) { return none }
   if before[before.size - 1].build >= after[0].build { return none }
 
-  baseline = median_time(before)
-  if not is_slower(median_time(after), baseline, min_rise) { return none }
+  baseline = sides.time_before()
+  if not sides.is_large(min_rise) { return none }
   if after.count(later => is_slower(later.time, baseline, min_rise)) < min_builds { return none }
-  Slowdown { before: copy before, after: copy after }
+  Slowdown { sides }
 }
 
 // Returns the builds that may have caused it: those after the last one that's known to be fast, up
@@ -62,26 +64,16 @@ pub fn establish(before: [Measurement], after: [Measurement], min_rise: Percent)
 pub fn Slowdown.suspects(self) -> Range {
   // **One build is blamed only if it and the build just before it were measured.**
   claim if result.first == result.last {
-    @after.any(later => later.build == result.last)
-      and @before.any(earlier => earlier.build == result.last - 1)
+    @sides.after.any(later => later.build == result.last)
+      and @sides.before.any(earlier => earlier.build == result.last - 1)
   }
 
   // No build between the two sides is let off, and none that was seen to be fast is a suspect.
   claim every build: Size {
     (result.first <= build <= result.last)
-      == (@before.all(earlier => earlier.build < build)
-        and @after.all(later => build <= later.build))
+      == (@sides.before.all(earlier => earlier.build < build)
+        and @sides.after.all(later => build <= later.build))
   }
 
-  Range { first: @before[@before.size - 1].build + 1, last: @after[0].build }
-}
-
-pub fn Slowdown.time_before(self) -> Nanoseconds { median_time(@before) }
-
-pub fn Slowdown.time_after(self) -> Nanoseconds { median_time(@after) }
-
-pub fn Slowdown.percent(self) -> F64 { percent_change(@time_before(), @time_after()) }
-
-pub fn percent_change(from: Nanoseconds, to: Nanoseconds) -> F64 {
-  100.0 * F64(to - from) / F64(from)
+  Range { first: @sides.before[@sides.before.size - 1].build + 1, last: @sides.after[0].build }
 }

@@ -1,9 +1,8 @@
-import ./samples { series_of }
+import ./samples { series_of, sides_of }
 
 // Splits a series before its fourth measurement.
 fn suspects_of(times: [Int]) -> (Size, Size)? {
-  series = series_of(times)
-  range = (try establish(series[..3], series[3..], 5)).suspects()
+  range = (try establish(sides_of(times, 3), 5)).suspects()
   (range.first, range.last)
 }
 
@@ -23,8 +22,7 @@ test "it takes three slow builds, and most of the later ones" {
 
 test "one fast build isn't a baseline" {
   expect suspects_of([100, 100, 50, 100, 100, 100]) is none
-  series = series_of([50, 50, 100, 100, 100])
-  expect establish(series[..2], series[2..], 5) is none
+  expect establish(sides_of([50, 50, 100, 100, 100], 2), 5) is none
 }
 
 test "a rise of exactly the minimum counts" {
@@ -34,7 +32,8 @@ test "a rise of exactly the minimum counts" {
 
 test "a build can't be counted twice, or out of order" {
   series = series_of([100, 100, 100, 200, 200, 200, 100, 100, 100])
-  expect establish(series[..3], [series[3]; 3], 5) is none
-  expect establish(series[..3], series[3..6].reversed(), 5) is none
-  expect establish(series[6..], series[3..6], 5) is none
+  (fast, slow, fast_again) = (copy series[..3], copy series[3..6], copy series[6..])
+  expect establish(Sides { before: fast, after: List.filled(3, slow[0]) }, 5) is none
+  expect establish(Sides { before: fast, after: slow.reversed() }, 5) is none
+  expect establish(Sides { before: fast_again, after: slow }, 5) is none
 }

@@ -2,11 +2,12 @@
 import printf
 import ./criteria { min_builds }
 import ./groups { Group }
-import ./history { Measurement, median_time }
+import ./history { Measurement }
 import ./recap { Recap }
 import ./report { Nanoseconds, Subject }
 import ./search { Doubtful, Outcome, Slowed }
-import ./slowdown { Range, percent_change }
+import ./sides { Sides }
+import ./slowdown { Range }
 
 pub fn render(outcome: Outcome, builds: [Text], recap: Recap? = none) -> Text {
   var lines = List<Text>(), known_lines = List<Text>()
@@ -65,15 +66,15 @@ fn undecided_lines(all_doubtful: [Doubtful], builds: [Text]) -> List<Text> {
 
   var lines: List<Text> = ["Undecided, for lack of results:"], unlisted = 0
   for doubtful in all_doubtful {
-    (before, after) = (doubtful.rise.before, doubtful.rise.after)
-    if before.size == 1 or after.size == 1 {
+    rise = doubtful.rise
+    if rise.before.size == 1 or rise.after.size == 1 {
       unlisted += 1
       continue
     }
 
-    change = change_text(doubtful.subject, before, after)
-    lines.push("  {change}, over {before.size} builds before and {after.size} after")
-    lines.extend(sides_lines(before, after, builds))
+    change = change_text(doubtful.subject, rise)
+    lines.push("  {change}, over {rise.before.size} builds before and {rise.after.size} after")
+    lines.extend(sides_lines(rise, builds))
   }
 
   if unlisted > 0 {
@@ -90,24 +91,24 @@ fn range_text(range: Range, builds: [Text]) -> Text {
 }
 
 fn evidence_lines(slowed: Slowed, builds: [Text], recap: Recap?) -> List<Text> {
-  (before, after) = (slowed.slowdown.before, slowed.slowdown.after)
+  sides = slowed.slowdown.sides
   mark = if is_known(slowed, builds, recap) { " [known]" } else { "" }
-  var lines: List<Text> = ["  {change_text(slowed.subject, before, after)}{mark}"]
-  lines.extend(sides_lines(before, after, builds))
+  var lines: List<Text> = ["  {change_text(slowed.subject, sides)}{mark}"]
+  lines.extend(sides_lines(sides, builds))
   lines + ["    latest: {measurements_text([slowed.latest()], builds)}"]
 }
 
-fn sides_lines(before: [Measurement], after: [Measurement], builds: [Text]) -> List<Text> {
+fn sides_lines(sides: Sides, builds: [Text]) -> List<Text> {
   [
-    "    before: {measurements_text(before.last_items(min_builds), builds)}",
-    "    after:  {measurements_text(after.first_items(min_builds), builds)}",
+    "    before: {measurements_text(sides.before.last_items(min_builds), builds)}",
+    "    after:  {measurements_text(sides.after.first_items(min_builds), builds)}",
   ]
 }
 
-fn change_text(subject: Subject, before: [Measurement], after: [Measurement]) -> Text {
+fn change_text(subject: Subject, sides: Sides) -> Text {
   setup = subject.setup.map(((name, value)) => "{name}={value}").join(", ")
-  (from, to) = (median_time(before), median_time(after))
-  change = "{time_text(from)} -> {time_text(to)} (+{percent_change(from, to).to_fixed(1)}%)"
+  (from, to) = (sides.time_before(), sides.time_after())
+  change = "{time_text(from)} -> {time_text(to)} (+{sides.percent().to_fixed(1)}%)"
   "{subject.shader} (source {subject.source}) on {setup}: {change}"
 }
 
