@@ -1,6 +1,7 @@
 // Tells a jump from drift, where a shader gets a little faster or slower in every build.
 import ./history { Measurement }
 import ./levels { least_noise, log_step, log_time, middle, upper_quartile }
+import ./sides { Sides }
 
 // The upper quartile of a normal sample's distance from its mean, in standard deviations.
 const normal_upper_quartile = 1.150
@@ -40,15 +41,16 @@ fn excess(from: Measurement, to: Measurement, per_build: F64) -> F64 {
 // the other, are in standard errors.
 pub data Lines { slope: F64, jump: F64 }
 
-pub fn fit_lines(before: [Measurement], after: [Measurement], noise: F64) -> Lines {
-  require before.size >= 1 and after.size >= 1 and before.size + after.size >= 3
+pub fn fit_lines(sides: Sides, noise: F64) -> Lines {
+  require sides.before.size >= 1 and sides.after.size >= 1 and sides.size() >= 3
 
-  (earlier, later) = (moments(before), moments(after))
+  (earlier, later) = (moments(sides.before), moments(sides.after))
   spread = earlier.spread + later.spread
   slope = (earlier.covariation + later.covariation) / spread
   distance = later.build - earlier.build
   jump = later.height - earlier.height - slope * distance
-  jump_variance = 1.0 / F64(before.size) + 1.0 / F64(after.size) + distance * distance / spread
+  jump_variance =
+    1.0 / F64(sides.before.size) + 1.0 / F64(sides.after.size) + distance * distance / spread
 
   deviation = max(noise, least_noise)
   Lines { slope: slope * spread.sqrt() / deviation, jump: jump / jump_variance.sqrt() / deviation }

@@ -1,4 +1,4 @@
-import ./samples { series_of }
+import ./samples { series_of, sides_of }
 
 test "a jump stands out from the drift, even if the drift cancels it" {
   series = series_of([1000, 0, 0, 970, 0, 0, 941, 0, 0, 941, 913, 0, 0, 886, 0, 0, 859, 0, 0, 833])
@@ -9,10 +9,7 @@ test "a jump stands out from the drift, even if the drift cancels it" {
 }
 
 // The change is after the fourth build.
-fn lines_of(times: [Int]) -> Lines {
-  series = series_of(times)
-  fit_lines(series[..4], series[4..], 0.002)
-}
+fn lines_of(times: [Int]) -> Lines { fit_lines(sides_of(times, 4), 0.002) }
 
 fn falls_gradually(times: [Int]) -> Bool { lines_of(times).is_gradual_fall() }
 

@@ -5,10 +5,10 @@ import ./criteria { Criteria, is_slower, min_builds }
 import ./drift { estimate_drift, fit_lines }
 import ./extent { find_extent }
 import ./flips { Explanation, TwoTimes }
-import ./history { Measurement }
+import ./history { Measurement, position }
 import ./levels {
   Level, estimate_jitter, estimate_noise, log_step, log_time, noise_ceiling, noise_without_drift,
-  plausible_splits, seems_noiseless, with_caution,
+  seems_noiseless, with_caution,
 }
 import ./shape { Shape, without_blips }
 import ./sides { Sides }
@@ -189,10 +189,13 @@ fn Examination.step_probe(self) -> Probe? {
     rise = drift.possible_rise(series[i - 1], series[i])
     may_be_large = is_slower(series[i].time, series[i - 1].time, @criteria.min_rise)
       or rise + borderline_errors * scatter >= @criteria.log_rise()
-    if may_be_large
-        and rise >= unusual_step * scatter
-        and @narrowing_probe(series[..i], series[i..]) is some(probe) {
-      return probe
+    if may_be_large and rise >= unusual_step * scatter {
+      step = Sides {
+        before: copy series[..i].last_items(min_builds),
+        after: copy series[i..].first_items(min_builds),
+      }
+
+      if @narrowing_probe(step) is some(probe) { return probe }
     }
   }
 
@@ -206,11 +209,9 @@ fn Examination.judge_change(self, index: Size) -> Verdict {
   claim if result is :undecided(rise) { rise.is_drawn_from(@shape.series) }
   claim if result is :slowed(found) { found.has_three_slow_builds(@criteria.min_rise) }
 
-  split = @shape.levels[index].start
-  (window_start, window_end) = @window(index)
-  noise = @noise_near(@shape.series[split].build)
-  sides = @steady(@sides(window_start, split, window_end), noise)
-  (start, end) = (split - sides.before.size, split + sides.after.size)
+  window = @window(index)
+  noise = @noise_near(window.first_after())
+  sides = @steady(window, noise)
   if @is_speedup(sides) and @speedup_probe(index) is some(probe) { return :needs(probe) }
   if not @deserves_a_look(sides, noise) { return :no_slowdown }
   if @duration_probe(index) is some(probe) { return :needs(probe) }
@@ -221,44 +222,28 @@ fn Examination.judge_change(self, index: Size) -> Verdict {
     if @ends_probe([peak]) is some(probe) { return :needs(probe) }
   }
 
-  if not @stands_out(sides, noise) or @may_be_spikes(sides) {
-    return @strengthen(start, split, end)
-  }
+  if not @stands_out(sides, noise) or @may_be_spikes(sides) { return @strengthen(sides) }
 
-  times = TwoTimes { fast: sides.time_before(), slow: sides.time_after() }
-  (first_split, last_split) =
-    plausible_splits(@shape.series[start..end], split - start, times.fast, times.slow, @shape.noise)
-  fast = @shape.series[start..start + first_split]
-  slow = @shape.series[start + last_split..end]
-  if @narrowing_probe(fast, slow) is some(probe) { return :needs(probe) }
-  if min(fast.size, slow.size) < min_builds { return @strengthen(start, split, end) }
+  clear = sides.without_blur(@shape.noise)
+  if @narrowing_probe(clear) is some(probe) { return :needs(probe) }
+  if not clear.has_enough_builds() { return @strengthen(sides) }
 
-  near = @near(Sides { before: copy fast, after: copy slow })
+  near = @near(clear)
   if @objection(index, near, noise) is some(verdict) { return verdict }
-  if @recovery_probe(slow[0].build) is some(probe) { return :needs(probe) }
+  if @recovery_probe(near.first_after()) is some(probe) { return :needs(probe) }
   if @lookback_probe(near) is some(probe) { return :needs(probe) }
 
-  match @explain_rise(index, times) {
-    :flips => return @strengthen(window_start, split, window_end)
-    :likely_jump => if @strengthen(window_start, split, window_end) is :needs(probe) {
-      return :needs(probe)
-    }
+  match @explain_rise(index, TwoTimes { fast: sides.time_before(), slow: sides.time_after() }) {
+    :flips => return @strengthen(window)
+    :likely_jump => if @strengthen(window) is :needs(probe) { return :needs(probe) }
     :jump => {}
   }
 
-  found = establish(near, @criteria.min_rise)
-  :slowed(found else return @strengthen(start, split, end))
+  :slowed(establish(near, @criteria.min_rise) else return @strengthen(sides))
 }
 
-// Returns the start and end of the measurements that are weighed for the change at `index`.
-fn Examination.window(self, index: Size) -> (Size, Size) {
-  (earlier, later) = (@shape.levels[index - 1], @shape.levels[index])
-  (max(earlier.start, later.start - window_size), min(later.end, later.start + window_size))
-}
-
-fn Examination.sides(self, start: Size, split: Size, end: Size) -> Sides {
-  Sides { before: copy @shape.series[start..split], after: copy @shape.series[split..end] }
-}
+// Returns the measurements that are weighed for the change at `index`.
+fn Examination.window(self, index: Size) -> Sides { @shape.sides(index).nearest(window_size) }
 
 // Levels are fitted with at least the floor's noise. With less than that, they may hide changes.
 fn Examination.steady(self, sides: Sides, noise: F64) -> Sides {
@@ -303,17 +288,15 @@ fn Examination.objection(self, index: Size, near: Sides, noise: F64) -> Verdict?
   if not is_large { return :no_slowdown }
   if not may_be_gradual { return none }
 
-  jitter = estimate_jitter(@around(near.after[0].build), @coverage)
+  jitter = estimate_jitter(@around(near.first_after()), @coverage)
   if not may_be_creep and @has_large_step(near, step_allowance * jitter) { return none }
   :undecided(near)
 }
 
 // A creep is fitted with one level after another, and noise can make any of those steps look sharp.
 fn Examination.may_be_creep(self, index: Size, noise: F64) -> Bool {
-  (start, end) = @window(index)
-  sides = @sides(start, @shape.levels[index].start, end)
   is_among_rises = @shape.rises_at(index - 1) or @shape.rises_at(index + 1)
-  fit_lines(sides.before, sides.after, noise).is_gradual_rise(is_among_rises)
+  fit_lines(@window(index), noise).is_gradual_rise(is_among_rises)
 }
 
 fn Examination.is_borderline(self, sides: Sides, noise: F64) -> Bool {
@@ -323,8 +306,7 @@ fn Examination.is_borderline(self, sides: Sides, noise: F64) -> Bool {
 // Several small rises in a row can add up to a large one. So one of the suspects has to be slower
 // than the measurement before it by `min_rise`, or to fall short of that by less than `allowance`.
 fn Examination.has_large_step(self, sides: Sides, allowance: F64) -> Bool {
-  (last_fast, first_slow) = (sides.before[sides.before.size - 1], sides.after[0])
-  span = @series[@position(last_fast.build)..@position(first_slow.build + 1)]
+  span = @series[position(@series, sides.last_before())..position(@series, sides.first_after() + 1)]
   any i in 1..span.size {
     is_slower(span[i].time, span[i - 1].time, @criteria.min_rise)
       or @criteria.log_rise() - log_step(span[i - 1], span[i]) < allowance
@@ -334,8 +316,8 @@ fn Examination.has_large_step(self, sides: Sides, allowance: F64) -> Bool {
 // Asks for the nearest unasked build, on the side that has fewer measurements if it can. It fills
 // the whole window in the end, since a few distant measurements would flatten the slope of a creep.
 fn Examination.closer_look(self, sides: Sides) -> Probe? {
-  earlier = @coverage.fill_before(sides.before[sides.before.size - 1].build, window_size)
-  later = @coverage.fill_after(sides.after[0].build, window_size)
+  earlier = @coverage.fill_before(sides.last_before(), window_size)
+  later = @coverage.fill_after(sides.first_after(), window_size)
   if sides.before.size < sides.after.size { earlier else later } else { later else earlier }
 }
 
@@ -347,13 +329,8 @@ fn Examination.noise_near(self, build: Size) -> F64 {
 
 // Returns the measurements on both sides of a build, with their blips.
 fn Examination.around(self, build: Size) -> [Measurement] {
-  middle = @position(build)
+  middle = position(@series, build)
   @series[max(middle - window_size, 0)..min(middle + window_size, @series.size)]
-}
-
-// Returns how many of the whole series' measurements come before a build.
-fn Examination.position(self, build: Size) -> Size {
-  @series.partition_point(other => other.build < build)
 }
 
 fn Examination.stands_out(self, sides: Sides, noise: F64) -> Bool {
@@ -364,23 +341,22 @@ fn Examination.stands_out(self, sides: Sides, noise: F64) -> Bool {
 // The run of slow builds doesn't end with `after`, if whatever follows is slow too.
 fn Examination.may_be_spikes(self, sides: Sides) -> Bool {
   (baseline, after) = (sides.time_before(), sides.after)
-  rest = @series[@position(after[after.size - 1].build + 1)..]
+  rest = @series[position(@series, after[after.size - 1].build + 1)..]
   still_slow =
     rest.find_where(later => not is_slower(later.time, baseline, @criteria.min_rise)) else rest.size
   @blip_rate.pow(F64(after.size + still_slow)) > max_chance_of_spikes
 }
 
 fn Examination.explain_rise(self, index: Size, times: TwoTimes) -> Explanation {
-  (earlier, later) = (@shape.levels[index - 1], @shape.levels[index])
-  flips.explain(@series, @with_blips(earlier), @with_blips(later), times)
+  levels = @shape.sides(index)
+  with_blips = Sides { before: @with_blips(levels.before), after: @with_blips(levels.after) }
+  flips.explain(@series, with_blips, times)
 }
 
-// Returns where one of the shape's levels is in the whole series.
-fn Examination.with_blips(self, level: Level) -> Level {
-  Level {
-    start: @position(@shape.series[level.start].build),
-    end: @position(@shape.series[level.end - 1].build + 1),
-  }
+// Returns a stretch of the shape with its blips put back.
+fn Examination.with_blips(self, stretch: [Measurement]) -> List<Measurement> {
+  (first, last) = (stretch[0].build, stretch[stretch.size - 1].build)
+  copy @series[position(@series, first)..position(@series, last + 1)]
 }
 
 // A median is the faster of two middle times, which would flatter a rise from a few earlier builds.
@@ -418,42 +394,42 @@ fn Examination.speedup_probe(self, index: Size) -> Probe? {
 
 // Asks for another measurement, on the side that has fewer if it can. If nothing more could help,
 // the rise stays undecided.
-fn Examination.strengthen(self, start: Size, split: Size, end: Size) -> Verdict {
-  before = @shape.series[start..split]
-  after = @shape.series[split..end]
-  sides = [(start, split), (split, end)].sorted_by(((from, to)) => to - from)
-  for (from, to) in sides {
-    if to - from >= window_size { break }
+fn Examination.strengthen(self, sides: Sides) -> Verdict {
+  for side in [sides.before[..], sides.after[..]].sorted_by(side => side.size) {
+    if side.size >= window_size { break }
 
     // A side may reach into the gaps next to it.
-    reach = @shape.series[max(from - 1, 0)..min(to + 1, @shape.series.size)]
+    start = position(@shape.series, side[0].build)
+    reach = @shape.series[max(start - 1, 0)..min(start + side.size + 1, @shape.series.size)]
     if widest_gap(reach, @coverage) is some(probe) { return :needs(probe) }
-    if to - from < min_builds { break }
+    if side.size < min_builds { break }
   }
 
-  if not @sides(start, split, end).is_large(@criteria.min_rise) { return :no_slowdown }
+  if not sides.is_large(@criteria.min_rise) { return :no_slowdown }
 
   // If the last fast time was a stray, the rise began earlier, and has more builds to show it.
-  if neighbor_probe(before.last_items(2), after[..1], @coverage) is some(probe) {
-    return :needs(probe)
-  }
+  if latest_gap(sides.before.last_items(2), @coverage) is some(probe) { return :needs(probe) }
 
-  :undecided(Sides { before: copy before, after: copy after })
+  :undecided(sides)
 }
 
 // Bisects the suspect builds. Then it fills in the nearest few on each side, since one stray
 // measurement on the way may have sent the bisection to the wrong place.
-fn Examination.narrowing_probe(self, fast: [Measurement], slow: [Measurement]) -> Probe? {
-  @coverage.bisect(fast[fast.size - 1].build + 1, slow[0].build)
-    else neighbor_probe(fast.last_items(min_builds), slow.first_items(min_builds), @coverage)
+fn Examination.narrowing_probe(self, sides: Sides) -> Probe? {
+  @coverage.bisect(sides.last_before() + 1, sides.first_after())
+    else earliest_gap(sides.after.first_items(min_builds), @coverage)
+    else latest_gap(sides.before.last_items(min_builds), @coverage)
 }
 
-fn neighbor_probe(fast: [Measurement], slow: [Measurement], coverage: Coverage) -> Probe? {
-  if coverage.bisect(slow[0].build, slow[slow.size - 1].build) is some(probe) {
-    return Probe { ..probe, aim: probe.start }
-  }
+// Returns a probe for the oldest unasked build between these measurements.
+fn earliest_gap(stretch: [Measurement], coverage: Coverage) -> Probe? {
+  probe = try coverage.bisect(stretch[0].build, stretch[stretch.size - 1].build)
+  Probe { ..probe, aim: probe.start }
+}
 
-  probe = try coverage.bisect(fast[0].build, fast[fast.size - 1].build)
+// Returns a probe for the newest unasked build between these measurements.
+fn latest_gap(stretch: [Measurement], coverage: Coverage) -> Probe? {
+  probe = try coverage.bisect(stretch[0].build, stretch[stretch.size - 1].build)
   Probe { ..probe, aim: probe.end - 1 }
 }
 
@@ -469,7 +445,7 @@ fn Examination.recovery_probe(self, first_slow: Size) -> Probe? {
 fn Examination.lookback_probe(self, sides: Sides) -> Probe? {
   if 2 * sides.time_before() >= sides.time_after() { return none }
 
-  end = sides.after[0].build
+  end = sides.first_after()
   start = max(end - 2 * @criteria.lasting, @series[0].build)
   @coverage.sample(start, end, @check_stride()).first()
 }

@@ -4,8 +4,8 @@
 // of this works on a series that still has its blips.
 import ./criteria { min_builds }
 import ./history { Measurement }
-import ./levels { Level }
 import ./report { Nanoseconds }
+import ./sides { Sides }
 
 // A rise isn't believed if flips would line up like that, anywhere in the series, more often.
 const max_chance_of_flips = 0.001
@@ -25,24 +25,21 @@ pub type Explanation = jump | likely_jump | flips
 // A fall from the slow time to the fast one is a flip if either held for only a measurement or two.
 type Fall = flip | speedup
 
-// Explains the rise from the `earlier` level to the `later`.
-pub fn explain(
-  series: [Measurement],
-  earlier: Level,
-  later: Level,
-  times: TwoTimes,
-) -> Explanation {
+// Explains the rise between two whole levels of the series.
+pub fn explain(series: [Measurement], levels: Sides, times: TwoTimes) -> Explanation {
   falls = times.falls(series)
   if falls.is_empty() { return :jump }
 
   chance = chance_of_split(
-    series[earlier.start..earlier.end].map(measurement => times.is_slow(measurement)),
-    series[later.start..later.end].map(measurement => times.is_slow(measurement)),
+    levels.before.map(measurement => times.is_slow(measurement)),
+    levels.after.map(measurement => times.is_slow(measurement)),
   )
 
   // The rise could have been at any flip, and so could each end that isn't an end of the series.
   flip_count = falls.count(fall => fall is :flip)
-  free_ends = [earlier.start > 0, later.end < series.size].count(is_free => is_free)
+  free_ends = [levels.before.first() != series.first(), levels.after.last() != series.last()].count(
+    is_free => is_free
+  )
   places = F64(flip_count).powi(1 + free_ends)
 
   // One flip is only a stray time, which any shader may have.

@@ -13,9 +13,13 @@ fn explained(picture: Str) -> Explanation {
     }
   }
 
-  earlier = Level { start: bounds[0], end: bounds[1] }
-  later = Level { start: bounds[1], end: bounds[2] }
-  explain(series_of(times), earlier, later, TwoTimes { fast: 1000, slow: 1300 })
+  series = series_of(times)
+  levels = Sides {
+    before: copy series[bounds[0]..bounds[1]],
+    after: copy series[bounds[1]..bounds[2]],
+  }
+
+  explain(series, levels, TwoTimes { fast: 1000, slow: 1300 })
 }
 
 test explained {

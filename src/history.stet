@@ -34,6 +34,11 @@ pub fn median_time(series: [Measurement]) -> Nanoseconds {
   median(series.map(measurement => measurement.time))
 }
 
+// Returns how many of a series' measurements come before a build.
+pub fn position(series: [Measurement], build: Size) -> Size {
+  series.partition_point(measurement => measurement.build < build)
+}
+
 // Adds a build's report, and returns whether it had any results. Builds may come in any order.
 pub fn History.record(edit self, build: Size, report: Report) -> Bool {
   // **Series are never mixed.** A series only gains a time that this report has for its subject.
@@ -52,7 +57,7 @@ pub fn History.record(edit self, build: Size, report: Report) -> Bool {
   pooled = report.samples_by_subject()
   for subject, samples in pooled {
     edit series = @series.get_or_insert(subject, [])
-    at = series.partition_point(measurement => measurement.build < build)
+    at = position(series, build)
     series.insert(at, Measurement { build, time: median(samples), sample_count: samples.size })
     @builds_by_setup.get_or_insert(subject.setup, Set()).add(build)
   }

@@ -11,9 +11,6 @@ import ./report { Nanoseconds }
 // measurement five deviations out gets a level of its own, and can be looked into.
 const change_cost = 12.0
 
-// A split that fits worse than the best by this much is about a hundred times less likely.
-const implausible_cost = 9.0
-
 // The median and upper quartile of the distance between two normal samples, in standard deviations.
 const normal_median = 0.954
 const normal_upper_quartile = 1.627
@@ -159,37 +156,3 @@ fn sorted_without_repeats(take heights: List<F64>) -> List<F64> {
 }
 
 data Fit { cost: F64, last_start: Size }
-
-// A series rose from one time to another, most likely just before position `split`. Returns the
-// first and last splits that its noise can't rule out. Each leaves a measurement on both sides.
-pub fn plausible_splits(
-  series: [Measurement],
-  split: Size,
-  from: Nanoseconds,
-  to: Nanoseconds,
-  noise: F64,
-) -> (Size, Size) {
-  require 0 < split < series.size
-
-  low = log_time(from)
-  high = log_time(to)
-
-  // How much worse each measurement fits the lower time than the higher.
-  leanings = series.map(measurement => {
-    (high - low) * (2.0 * log_time(measurement.time) - low - high) / (noise * noise)
-  })
-
-  var first = split, last = split, cost = 0.0
-  for position in reverse 1..split {
-    cost -= leanings[position]
-    if cost < implausible_cost { first = position }
-  }
-
-  cost = 0.0
-  for position in split..series.size - 1 {
-    cost += leanings[position]
-    if cost < implausible_cost { last = position + 1 }
-  }
-
-  (first, last)
-}

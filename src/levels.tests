@@ -33,13 +33,6 @@ test "levels cover their series in order" (times: List<Nanoseconds>) {
   expect end == times.size
 }
 
-test "noise blurs where a jump happened" {
-  series = series_of([100, 100, 100, 104, 106, 110, 110, 110])
-  expect plausible_splits(series, 4, 100, 110, 0.001) == (4, 4)
-  expect plausible_splits(series, 4, 100, 110, 0.02) == (3, 5)
-  expect plausible_splits(series, 4, 100, 110, 0.5) == (1, 7)
-}
-
 test "a shader that flips between two times holds one level" {
   var rng = random.new(each(0..10))
   series = series_of(List.filled_by(500, _ => if rng.chance(0.5) { 100 } else { 120 }))

@@ -4,6 +4,7 @@ import ./criteria { Criteria, min_builds }
 import ./drift { fit_lines }
 import ./history { Measurement, median_time }
 import ./levels { Level, find_levels, log_time }
+import ./sides { Sides }
 
 pub data Shape { series: List<Measurement>, levels: List<Level>, noise: F64 }
 
@@ -102,8 +103,15 @@ fn Shape.is_undone(self, index: Size, later: Size, criteria: Criteria) -> Bool {
 // A steady fall is fitted with one level after another, but none of them is a speedup that could
 // end.
 fn Shape.is_gradual_fall(self, index: Size) -> Bool {
-  (earlier, later) = (@measurements(index - 1), @measurements(index))
-  earlier.size + later.size >= 3 and fit_lines(earlier, later, @noise).is_gradual_fall()
+  sides = @sides(index)
+  sides.size() >= 3 and fit_lines(sides, @noise).is_gradual_fall()
+}
+
+// Returns the two whole levels on each side of the change into the level at `index`.
+pub fn Shape.sides(self, index: Size) -> Sides {
+  claim result.is_drawn_from(@series)
+
+  Sides { before: copy @measurements(index - 1), after: copy @measurements(index) }
 }
 
 fn Shape.measurements(self, index: Size) -> [Measurement] {

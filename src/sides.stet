@@ -10,6 +10,9 @@ import ./report { Nanoseconds }
 // A median's standard error is this many times a mean's.
 const median_error_ratio = 1.25
 
+// A split that fits worse than the best by this much is about a hundred times less likely.
+const implausible_cost = 9.0
+
 // Each side has its oldest build first.
 pub data Sides { before: List<Measurement>, after: List<Measurement> }
 
@@ -26,6 +29,14 @@ pub fn Sides.percent(self) -> F64 {
   (from, to) = (@time_before(), @time_after())
   100.0 * F64(to - from) / F64(from)
 }
+
+pub fn Sides.size(self) -> Int { @before.size + @after.size }
+
+// Returns the last build before the change.
+pub fn Sides.last_before(self) -> Size { @before[@before.size - 1].build }
+
+// Returns the first build after the change.
+pub fn Sides.first_after(self) -> Size { @after[0].build }
 
 pub fn Sides.has_enough_builds(self) -> Bool { min(@before.size, @after.size) >= min_builds }
 
@@ -46,12 +57,19 @@ pub spec fn Sides.is_part_of(self, other: Sides) -> Bool {
     and (every later in @after { other.after.has(later) })
 }
 
+// Cuts each side short after `count` measurements.
+pub fn Sides.nearest(self, count: Size) -> Sides {
+  claim result.is_part_of(self)
+
+  Sides { before: copy @before.last_items(count), after: copy @after.first_items(count) }
+}
+
 // Cuts each side short at any further change, however small, that this much noise can't explain.
 // It keeps the nearest three even so, once there's no build left to ask about between them.
 pub fn Sides.steady(self, noise: F64, coverage: Coverage) -> Sides {
   claim result.is_part_of(self)
 
-  @nearest(outward => {
+  @cut(outward => {
     steady = find_levels(outward, max(noise, least_noise))[0].size()
     max(steady, unbroken_count(outward.first_items(min_builds), coverage))
   })
@@ -61,14 +79,42 @@ pub fn Sides.steady(self, noise: F64, coverage: Coverage) -> Sides {
 pub fn Sides.near(self, lasting: Size, coverage: Coverage) -> Sides {
   claim result.is_part_of(self)
 
-  @nearest(outward => {
+  @cut(outward => {
     near = outward.count(other => (other.build - outward[0].build).abs() < lasting)
     max(near, unbroken_count(outward, coverage))
   })
 }
 
+// Noise blurs just where a rise was. This leaves out the measurements next to it that could belong
+// to the other side, but for the outermost on each.
+pub fn Sides.without_blur(self, noise: F64) -> Sides {
+  claim result.is_part_of(self)
+
+  (low, high) = (log_time(@time_before()), log_time(@time_after()))
+
+  var before_end = @before.size, cost = 0.0
+  for i in reverse 1..@before.size {
+    cost -= leaning(@before[i], low, high, noise)
+    if cost < implausible_cost { before_end = i }
+  }
+
+  var after_start = 0
+  cost = 0.0
+  for i in 1..@after.size {
+    cost += leaning(@after[i - 1], low, high, noise)
+    if cost < implausible_cost { after_start = i }
+  }
+
+  Sides { before: copy @before[..before_end], after: copy @after[after_start..] }
+}
+
+// Returns how much worse a measurement fits the lower of two heights than the higher.
+fn leaning(measurement: Measurement, low: F64, high: F64, noise: F64) -> F64 {
+  (high - low) * (2.0 * log_time(measurement.time) - low - high) / (noise * noise)
+}
+
 // `count` is given each side, starting from the change, and says how much of it to keep.
-fn Sides.nearest(self, count: fn([Measurement]) -> Size) -> Sides {
+fn Sides.cut(self, count: fn([Measurement]) -> Size) -> Sides {
   claim result.is_part_of(self)
 
   Sides {

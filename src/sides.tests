@@ -28,3 +28,10 @@ test near_builds {
   [1000, 1000, 0, 1000, 2000, 0, 0, 2000]       => [1, 3, 4]
   [1000, 2000, 2000, 2000, 2000, 2000, 0, 2000] => [0, 1, 2, 3, 4, 5]
 }
+
+test "noise blurs where a jump happened" {
+  sides = sides_of([100, 100, 100, 104, 106, 110, 110, 110], 4)
+  expect sides.without_blur(0.001) == sides
+  expect sides.without_blur(0.02).builds() == [0, 1, 2, 5, 6, 7]
+  expect sides.without_blur(0.5).builds() == [0, 7]
+}
