@@ -3,8 +3,9 @@
 // the slowdown, after which the slow time returns.
 import ./coverage { Coverage, Probe }
 import ./criteria { Criteria, is_slower, min_builds }
-import ./history { Measurement, median_time }
-import ./levels { Level, estimate_noise, find_levels, log_time, noise_ceiling, with_caution }
+import ./history { Measurement, log_time, median_time }
+import ./levels { Level, find_levels }
+import ./noise { noise_amid_jumps, noise_floor }
 import ./report { Nanoseconds }
 
 // A series without its broken builds. It's final only when there are no probes.
@@ -28,8 +29,8 @@ pub fn set_aside(series: [Measurement], coverage: Coverage, criteria: Criteria) 
     return Working { series: copy series }
   }
 
-  noise = noise_outside_falls(series, criteria)
-  levels = find_levels(series, max(noise, criteria.noise_floor()))
+  noise = noise_amid_jumps(without_falls(series, criteria))
+  levels = find_levels(series, max(noise, noise_floor(criteria)))
   inspection = Inspection { series, levels, noise, coverage, criteria }
 
   var working = Working { series: copy series[..levels[0].end] }, spells = List<Spell>(), index = 1
@@ -56,9 +57,9 @@ fn is_under_half(measurement: Measurement, time: Nanoseconds) -> Bool {
   2 * measurement.time < time
 }
 
-// Broken builds can vary so wildly that a slowdown would be lost in their noise. So this passes
-// over all that may be broken.
-fn noise_outside_falls(series: [Measurement], criteria: Criteria) -> F64 {
+// Broken builds can vary so wildly that a slowdown would be lost in their noise. So that's
+// estimated without any build that may be broken.
+fn without_falls(series: [Measurement], criteria: Criteria) -> List<Measurement> {
   var kept = copy series[..1]
   for measurement in series[1..] {
     last = kept[kept.size - 1]
@@ -68,8 +69,7 @@ fn noise_outside_falls(series: [Measurement], criteria: Criteria) -> F64 {
     }
   }
 
-  if kept.size < 2 { return 0.0 }
-  with_caution(min(estimate_noise(kept), noise_ceiling(kept)), kept.size)
+  kept
 }
 
 // Returns the time before each slowdown that was still there when the level at `index` began, if

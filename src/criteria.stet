@@ -13,9 +13,6 @@ pub data Criteria { min_rise: Percent, lasting: BuildCount }
 // Returns `min_rise` as a difference between logarithms of times.
 pub fn Criteria.log_rise(self) -> F64 { (1.0 + F64(@min_rise) / 100.0).ln() }
 
-// Without a floor, a very steady shader would get a new level for each trifling change.
-pub fn Criteria.noise_floor(self) -> F64 { @log_rise() / 6.0 }
-
 pub fn is_slower(time: Nanoseconds, baseline: Nanoseconds, by_percent: Percent) -> Bool {
   time * 100 >= baseline * (100 + by_percent)
 }

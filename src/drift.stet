@@ -1,10 +1,8 @@
 // Tells a jump from drift, where a shader gets a little faster or slower in every build.
-import ./history { Measurement }
-import ./levels { least_noise, log_step, log_time, middle, upper_quartile }
+import ./history { Measurement, log_step, log_time }
+import ./levels { least_noise }
+import ./quantiles { middle }
 import ./sides { Sides }
-
-// The upper quartile of a normal sample's distance from its mean, in standard deviations.
-const normal_upper_quartile = 1.150
 
 // How many standard errors of slope are a sign of drift.
 const min_slope_errors = 2.0
@@ -13,8 +11,8 @@ const min_slope_errors = 2.0
 // hundreds of builds at which noise could look like one.
 const min_jump_errors = 4.5
 
-// A series' usual change per build, and the standard deviation of its steps about that.
-pub data Drift { per_build: F64, scatter: F64 }
+// A series' usual change per build, in the logarithm of its time.
+pub data Drift { per_build: F64 }
 
 pub fn estimate_drift(series: [Measurement]) -> Drift {
   require series.size >= 2
@@ -23,18 +21,18 @@ pub fn estimate_drift(series: [Measurement]) -> Drift {
     log_step(series[i], series[i + 1]) / F64(series[i + 1].build - series[i].build)
   }))
 
-  misses = List.filled_by(series.size - 1, i => excess(series[i], series[i + 1], per_build).abs())
-  Drift { per_build, scatter: upper_quartile(misses) / normal_upper_quartile }
+  Drift { per_build }
 }
 
 // Returns the most that one build between two measurements seems to have added, whether or not the
 // drift went on there.
 pub fn Drift.possible_rise(self, from: Measurement, to: Measurement) -> F64 {
-  excess(from, to, min(@per_build, 0.0))
+  Drift { per_build: min(@per_build, 0.0) }.excess(from, to)
 }
 
-fn excess(from: Measurement, to: Measurement, per_build: F64) -> F64 {
-  log_step(from, to) - per_build * F64(to.build - from.build)
+// Returns how much of the step between two measurements the drift doesn't account for.
+pub fn Drift.excess(self, from: Measurement, to: Measurement) -> F64 {
+  log_step(from, to) - @per_build * F64(to.build - from.build)
 }
 
 // The parallel lines that best fit the two sides of a change. Their slope, and the jump from one to

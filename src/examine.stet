@@ -5,10 +5,11 @@ import ./criteria { Criteria, is_slower, min_builds }
 import ./drift { estimate_drift, fit_lines }
 import ./extent { find_extent }
 import ./flips { Explanation, TwoTimes }
-import ./history { Measurement, position }
-import ./levels {
-  Level, estimate_jitter, estimate_noise, log_step, log_time, noise_ceiling, noise_without_drift,
-  seems_noiseless, with_caution,
+import ./history { Measurement, log_step, log_time, position }
+import ./levels { Level }
+import ./noise {
+  jitter, noise_ceiling, noise_floor, noise_near, noise_without_drift, overall_noise,
+  seems_noiseless, step_scatter, with_caution,
 }
 import ./shape { Shape, without_blips }
 import ./sides { Sides }
@@ -118,15 +119,14 @@ fn judge_series(series: [Measurement], coverage: Coverage, criteria: Criteria) -
   var findings = Findings {}
   if series.size == 1 { return findings }
 
-  noise_floor = criteria.noise_floor()
-  is_noisy = estimate_noise(series) > noise_floor
+  is_noisy = overall_noise(series) > noise_floor(criteria)
   wanted_size = if is_noisy { noisy_series_size } else { steady_series_size }
   if series.size < wanted_size and widest_gap(series, coverage) is some(probe) {
     findings.probes.push(probe)
   }
 
-  measured_noise = noise_without_drift(series, coverage, criteria.log_rise())
-  shape = fit_shape(series, max(measured_noise, noise_floor), noise_floor, coverage, criteria)
+  measured_noise = noise_without_drift(series, coverage, criteria)
+  shape = fit_shape(series, max(measured_noise, noise_floor(criteria)), coverage, criteria)
   examination = Examination {
     series,
     shape,
@@ -155,14 +155,8 @@ fn judge_series(series: [Measurement], coverage: Coverage, criteria: Criteria) -
 
 // Jumps and spikes can swell an estimate of the noise until it hides a clear rise. So levels are
 // sought with less, unless that leaves so many blips that the shader really is that noisy.
-fn fit_shape(
-  series: [Measurement],
-  noise: F64,
-  noise_floor: F64,
-  coverage: Coverage,
-  criteria: Criteria,
-) -> Shape {
-  ceiling = max(noise_ceiling(series), noise_floor)
+fn fit_shape(series: [Measurement], noise: F64, coverage: Coverage, criteria: Criteria) -> Shape {
+  ceiling = max(noise_ceiling(series), noise_floor(criteria))
   if ceiling < noise {
     shape = without_blips(series, ceiling, coverage, criteria)
     if blip_rate(series, shape) <= max_blip_rate { return shape }
@@ -184,7 +178,12 @@ fn Examination.step_probe(self) -> Probe? {
 
   drift = estimate_drift(series)
   is_exact = @shape.noise <= @criteria.log_rise() and seems_noiseless(@series, @coverage)
-  scatter = if is_exact { 0.0 } else { min(drift.scatter, 2.0.sqrt() * @cautious_noise) }
+  scatter = if is_exact {
+    0.0
+  } else {
+    min(step_scatter(series, drift), 2.0.sqrt() * @cautious_noise)
+  }
+
   for i in 1..series.size {
     rise = drift.possible_rise(series[i - 1], series[i])
     may_be_large = is_slower(series[i].time, series[i - 1].time, @criteria.min_rise)
@@ -210,7 +209,7 @@ fn Examination.judge_change(self, index: Size) -> Verdict {
   claim if result is :slowed(found) { found.has_three_slow_builds(@criteria.min_rise) }
 
   window = @window(index)
-  noise = @noise_near(window.first_after())
+  noise = noise_near(@around(window.first_after()), @cautious_noise, @coverage, @criteria)
   sides = @steady(window, noise)
   if @is_speedup(sides) and @speedup_probe(index) is some(probe) { return :needs(probe) }
   if not @deserves_a_look(sides, noise) { return :no_slowdown }
@@ -288,8 +287,8 @@ fn Examination.objection(self, index: Size, near: Sides, noise: F64) -> Verdict?
   if not is_large { return :no_slowdown }
   if not may_be_gradual { return none }
 
-  jitter = estimate_jitter(@around(near.first_after()), @coverage)
-  if not may_be_creep and @has_large_step(near, step_allowance * jitter) { return none }
+  allowance = step_allowance * jitter(@around(near.first_after()), @coverage)
+  if not may_be_creep and @has_large_step(near, allowance) { return none }
   :undecided(near)
 }
 
@@ -321,12 +320,6 @@ fn Examination.closer_look(self, sides: Sides) -> Probe? {
   if sides.before.size < sides.after.size { earlier else later } else { later else earlier }
 }
 
-// A shader may have grown noisier than it was for most of its series. Much of that noise is then
-// taken for blips, so they're counted here.
-fn Examination.noise_near(self, build: Size) -> F64 {
-  max(@cautious_noise, noise_without_drift(@around(build), @coverage, @criteria.log_rise()))
-}
-
 // Returns the measurements on both sides of a build, with their blips.
 fn Examination.around(self, build: Size) -> [Measurement] {
   middle = position(@series, build)
@@ -334,7 +327,7 @@ fn Examination.around(self, build: Size) -> [Measurement] {
 }
 
 fn Examination.stands_out(self, sides: Sides, noise: F64) -> Bool {
-  error = sides.error(max(noise, @criteria.noise_floor()))
+  error = sides.error(max(noise, noise_floor(@criteria)))
   sides.has_enough_builds() and cautious_rise(sides) >= min_standard_errors * error
 }
 

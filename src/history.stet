@@ -34,6 +34,13 @@ pub fn median_time(series: [Measurement]) -> Nanoseconds {
   median(series.map(measurement => measurement.time))
 }
 
+// Times are compared by their logarithms, where a change of 10% is the same size for every shader.
+pub fn log_time(time: Nanoseconds) -> F64 { F64(time).ln() }
+
+pub fn log_step(from: Measurement, to: Measurement) -> F64 {
+  log_time(to.time) - log_time(from.time)
+}
+
 // Returns how many of a series' measurements come before a build.
 pub fn position(series: [Measurement], build: Size) -> Size {
   series.partition_point(measurement => measurement.build < build)

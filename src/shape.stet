@@ -2,8 +2,8 @@
 import ./coverage { Coverage }
 import ./criteria { Criteria, min_builds }
 import ./drift { fit_lines }
-import ./history { Measurement, median_time }
-import ./levels { Level, find_levels, log_time }
+import ./history { Measurement, log_time, median_time }
+import ./levels { Level, find_levels }
 import ./sides { Sides }
 
 pub data Shape { series: List<Measurement>, levels: List<Level>, noise: F64 }

@@ -3,8 +3,8 @@
 // A level takes in small changes, so its median may be a time that the shader had long since left.
 import ./coverage { Coverage }
 import ./criteria { Percent, is_slower, min_builds }
-import ./history { Measurement, median_time }
-import ./levels { find_levels, least_noise, log_time }
+import ./history { Measurement, log_time, median_time }
+import ./levels { find_levels, least_noise }
 import ./report { Nanoseconds }
 
 // A median's standard error is this many times a mean's.
