@@ -4,19 +4,13 @@ import ./coverage { Coverage, Probe }
 import ./criteria { Criteria, is_slower, min_builds }
 import ./drift { estimate_drift, fit_lines }
 import ./extent { find_extent }
+import ./fitted_series { FittedSeries, fit }
 import ./flips { Explanation, TwoTimes }
 import ./history { Measurement, log_step, log_time, position }
 import ./levels { Level }
-import ./noise {
-  jitter, noise_ceiling, noise_floor, noise_near, noise_without_drift, overall_noise,
-  seems_noiseless, step_scatter, with_caution,
-}
-import ./shape { Shape, without_blips }
-import ./sides { Sides }
+import ./noise { jitter, noise_floor, noise_near, overall_noise, seems_noiseless, step_scatter }
+import ./sides { Sides, max_side_size }
 import ./slowdown { Slowdown, establish }
-
-// The most measurements that are weighed on each side of a jump.
-const window_size = 32
 
 // How many measurements the noise is estimated from, if the archive has them. A high estimate gets
 // more, since a few jumps in a short series look like noise.
@@ -46,9 +40,6 @@ const step_allowance = 4.0
 // A run of slow builds isn't believed if a series' spikes would line up like that more often.
 const max_chance_of_spikes = 0.0001
 
-// If more of a series' measurements than this are blips, they're its ordinary noise.
-const max_blip_rate = 0.25
-
 // The slowdowns and the undecided rises are final only when there are no probes.
 pub data Findings {
   slowdowns: List<Slowdown> = [],
@@ -58,15 +49,7 @@ pub data Findings {
 
 type Verdict = no_slowdown | slowed(Slowdown) | undecided(Sides) | needs(Probe)
 
-type Examination {
-  series: [Measurement],
-  shape: Shape,
-  detours: List<Level>,
-  cautious_noise: F64,  // allows for an estimate from few measurements
-  blip_rate: F64,
-  coverage: read Coverage,
-  criteria: Criteria,
-}
+type Examination { fitted: FittedSeries, coverage: read Coverage, criteria: Criteria }
 
 // `has_run` says whether the series' machine timed any shader at all in a build.
 pub fn examine(
@@ -125,19 +108,8 @@ fn judge_series(series: [Measurement], coverage: Coverage, criteria: Criteria) -
     findings.probes.push(probe)
   }
 
-  measured_noise = noise_without_drift(series, coverage, criteria)
-  shape = fit_shape(series, max(measured_noise, noise_floor(criteria)), coverage, criteria)
-  examination = Examination {
-    series,
-    shape,
-    detours: shape.detours(criteria),
-    cautious_noise: with_caution(measured_noise, series.size),
-    blip_rate: blip_rate(series, shape),
-    coverage,
-    criteria,
-  }
-
-  for index in 1..shape.levels.size {
+  examination = Examination { fitted: fit(series, coverage, criteria), coverage, criteria }
+  for index in 1..examination.fitted.shape.levels.size {
     match examination.judge_change(index) {
       :no_slowdown => {}
       :slowed(slowdown) => findings.slowdowns.push(slowdown)
@@ -153,35 +125,20 @@ fn judge_series(series: [Measurement], coverage: Coverage, criteria: Criteria) -
   findings
 }
 
-// Jumps and spikes can swell an estimate of the noise until it hides a clear rise. So levels are
-// sought with less, unless that leaves so many blips that the shader really is that noisy.
-fn fit_shape(series: [Measurement], noise: F64, coverage: Coverage, criteria: Criteria) -> Shape {
-  ceiling = max(noise_ceiling(series), noise_floor(criteria))
-  if ceiling < noise {
-    shape = without_blips(series, ceiling, coverage, criteria)
-    if blip_rate(series, shape) <= max_blip_rate { return shape }
-  }
-
-  without_blips(series, noise, coverage, criteria)
-}
-
-fn blip_rate(series: [Measurement], shape: Shape) -> F64 {
-  F64(series.size - shape.series.size) / F64(series.size)
-}
-
 // Small changes and drift can keep a jump from getting a level of its own while the series is
 // sparse. So a step between two measurements is narrowed too, if it's unusual and may be large
 // enough. It's one at a time, since the builds there may show that such steps are only noise.
 fn Examination.step_probe(self) -> Probe? {
-  series = @shape.series[..]
+  series = @fitted.shape.series[..]
   if series.size < 2 { return none }
 
   drift = estimate_drift(series)
-  is_exact = @shape.noise <= @criteria.log_rise() and seems_noiseless(@series, @coverage)
+  is_exact =
+    @fitted.shape.noise <= @criteria.log_rise() and seems_noiseless(@fitted.series, @coverage)
   scatter = if is_exact {
     0.0
   } else {
-    min(step_scatter(series, drift), 2.0.sqrt() * @cautious_noise)
+    min(step_scatter(series, drift), 2.0.sqrt() * @fitted.usual_noise)
   }
 
   for i in 1..series.size {
@@ -204,26 +161,27 @@ fn Examination.step_probe(self) -> Probe? {
 // Judges the change into the level at `index`. Narrowing costs the most downloads, so it waits
 // until the rise is known to be lasting and more than noise.
 fn Examination.judge_change(self, index: Size) -> Verdict {
-  claim if result is :slowed(found) { found.sides.is_drawn_from(@shape.series) }
-  claim if result is :undecided(rise) { rise.is_drawn_from(@shape.series) }
+  claim if result is :slowed(found) { found.sides.is_drawn_from(@fitted.shape.series) }
+  claim if result is :undecided(rise) { rise.is_drawn_from(@fitted.shape.series) }
   claim if result is :slowed(found) { found.has_three_slow_builds(@criteria.min_rise) }
 
   window = @window(index)
-  noise = noise_near(@around(window.first_after()), @cautious_noise, @coverage, @criteria)
+  noise =
+    noise_near(@fitted.around(window.first_after()), @fitted.usual_noise, @coverage, @criteria)
   sides = @steady(window, noise)
   if @is_speedup(sides) and @speedup_probe(index) is some(probe) { return :needs(probe) }
   if not @deserves_a_look(sides, noise) { return :no_slowdown }
   if @duration_probe(index) is some(probe) { return :needs(probe) }
 
   // A peak stays in the shape if it overlaps a detour that couldn't be settled.
-  if @shape.detour_from(index, @criteria) is some(peak) {
-    if @shape.is_brief(peak, @criteria) { return :no_slowdown }
+  if @fitted.shape.detour_from(index, @criteria) is some(peak) {
+    if @fitted.shape.is_brief(peak, @criteria) { return :no_slowdown }
     if @ends_probe([peak]) is some(probe) { return :needs(probe) }
   }
 
   if not @stands_out(sides, noise) or @may_be_spikes(sides) { return @strengthen(sides) }
 
-  clear = sides.without_blur(@shape.noise)
+  clear = sides.without_blur(@fitted.shape.noise)
   if @narrowing_probe(clear) is some(probe) { return :needs(probe) }
   if not clear.has_enough_builds() { return @strengthen(sides) }
 
@@ -242,13 +200,15 @@ fn Examination.judge_change(self, index: Size) -> Verdict {
 }
 
 // Returns the measurements that are weighed for the change at `index`.
-fn Examination.window(self, index: Size) -> Sides { @shape.sides(index).nearest(window_size) }
+fn Examination.window(self, index: Size) -> Sides {
+  @fitted.shape.sides(index).nearest(max_side_size)
+}
 
 // Levels are fitted with at least the floor's noise. With less than that, they may hide changes.
 fn Examination.steady(self, sides: Sides, noise: F64) -> Sides {
   claim result.is_part_of(sides)
 
-  if noise < @shape.noise { sides.steady(noise, @coverage) } else { sides }
+  if noise < @fitted.shape.noise { sides.steady(noise, @coverage) } else { sides }
 }
 
 fn Examination.near(self, sides: Sides) -> Sides {
@@ -287,14 +247,14 @@ fn Examination.objection(self, index: Size, near: Sides, noise: F64) -> Verdict?
   if not is_large { return :no_slowdown }
   if not may_be_gradual { return none }
 
-  allowance = step_allowance * jitter(@around(near.first_after()), @coverage)
+  allowance = step_allowance * jitter(@fitted.around(near.first_after()), @coverage)
   if not may_be_creep and @has_large_step(near, allowance) { return none }
   :undecided(near)
 }
 
 // A creep is fitted with one level after another, and noise can make any of those steps look sharp.
 fn Examination.may_be_creep(self, index: Size, noise: F64) -> Bool {
-  is_among_rises = @shape.rises_at(index - 1) or @shape.rises_at(index + 1)
+  is_among_rises = @fitted.shape.rises_at(index - 1) or @fitted.shape.rises_at(index + 1)
   fit_lines(@window(index), noise).is_gradual_rise(is_among_rises)
 }
 
@@ -305,7 +265,7 @@ fn Examination.is_borderline(self, sides: Sides, noise: F64) -> Bool {
 // Several small rises in a row can add up to a large one. So one of the suspects has to be slower
 // than the measurement before it by `min_rise`, or to fall short of that by less than `allowance`.
 fn Examination.has_large_step(self, sides: Sides, allowance: F64) -> Bool {
-  span = @series[position(@series, sides.last_before())..position(@series, sides.first_after() + 1)]
+  span = @fitted.between(sides.last_before(), sides.first_after())
   any i in 1..span.size {
     is_slower(span[i].time, span[i - 1].time, @criteria.min_rise)
       or @criteria.log_rise() - log_step(span[i - 1], span[i]) < allowance
@@ -315,15 +275,9 @@ fn Examination.has_large_step(self, sides: Sides, allowance: F64) -> Bool {
 // Asks for the nearest unasked build, on the side that has fewer measurements if it can. It fills
 // the whole window in the end, since a few distant measurements would flatten the slope of a creep.
 fn Examination.closer_look(self, sides: Sides) -> Probe? {
-  earlier = @coverage.fill_before(sides.last_before(), window_size)
-  later = @coverage.fill_after(sides.first_after(), window_size)
+  earlier = @coverage.fill_before(sides.last_before(), max_side_size)
+  later = @coverage.fill_after(sides.first_after(), max_side_size)
   if sides.before.size < sides.after.size { earlier else later } else { later else earlier }
-}
-
-// Returns the measurements on both sides of a build, with their blips.
-fn Examination.around(self, build: Size) -> [Measurement] {
-  middle = position(@series, build)
-  @series[max(middle - window_size, 0)..min(middle + window_size, @series.size)]
 }
 
 fn Examination.stands_out(self, sides: Sides, noise: F64) -> Bool {
@@ -334,22 +288,14 @@ fn Examination.stands_out(self, sides: Sides, noise: F64) -> Bool {
 // The run of slow builds doesn't end with `after`, if whatever follows is slow too.
 fn Examination.may_be_spikes(self, sides: Sides) -> Bool {
   (baseline, after) = (sides.time_before(), sides.after)
-  rest = @series[position(@series, after[after.size - 1].build + 1)..]
+  rest = @fitted.after(after[after.size - 1].build)
   still_slow =
     rest.find_where(later => not is_slower(later.time, baseline, @criteria.min_rise)) else rest.size
-  @blip_rate.pow(F64(after.size + still_slow)) > max_chance_of_spikes
+  @fitted.blip_rate().pow(F64(after.size + still_slow)) > max_chance_of_spikes
 }
 
 fn Examination.explain_rise(self, index: Size, times: TwoTimes) -> Explanation {
-  levels = @shape.sides(index)
-  with_blips = Sides { before: @with_blips(levels.before), after: @with_blips(levels.after) }
-  flips.explain(@series, with_blips, times)
-}
-
-// Returns a stretch of the shape with its blips put back.
-fn Examination.with_blips(self, stretch: [Measurement]) -> List<Measurement> {
-  (first, last) = (stretch[0].build, stretch[stretch.size - 1].build)
-  copy @series[position(@series, first)..position(@series, last + 1)]
+  flips.explain(@fitted.series, @fitted.with_blips(@fitted.shape.sides(index)), times)
 }
 
 // A median is the faster of two middle times, which would flatter a rise from a few earlier builds.
@@ -362,16 +308,16 @@ fn cautious_rise(sides: Sides) -> F64 {
 // A peak or a dip that isn't yet known to have lasted needs a closer look at its ends, if it
 // touches the level that this change starts from.
 fn Examination.duration_probe(self, index: Size) -> Probe? {
-  earlier = @shape.levels[index - 1]
+  earlier = @fitted.shape.levels[index - 1]
   @ends_probe(
-    @detours.filter(detour => detour.start <= earlier.end and earlier.start <= detour.end)
+    @fitted.detours.filter(detour => detour.start <= earlier.end and earlier.start <= detour.end)
   )
 }
 
 fn Examination.ends_probe(self, detours: [Level]) -> Probe? {
   detours
     .flat_map(detour => [detour.start, detour.end])
-    .filter_map(position => widest_gap(@shape.series[position - 1..position + 1], @coverage))
+    .filter_map(position => widest_gap(@fitted.shape.series[position - 1..position + 1], @coverage))
     .max_by(probe => probe.end - probe.start)
 }
 
@@ -379,8 +325,8 @@ fn Examination.ends_probe(self, detours: [Level]) -> Probe? {
 // bisected too, until there's no room for one. If it may only be part of a blip, that's settled
 // first.
 fn Examination.speedup_probe(self, index: Size) -> Probe? {
-  split = @shape.levels[index].start
-  (start, end) = (@shape.series[split - 1].build + 1, @shape.series[split].build)
+  split = @fitted.shape.levels[index].start
+  (start, end) = (@fitted.shape.series[split - 1].build + 1, @fitted.shape.series[split].build)
   if end - start < min_builds { return none }
   @duration_probe(index) else @coverage.bisect(start, end)
 }
@@ -389,11 +335,12 @@ fn Examination.speedup_probe(self, index: Size) -> Probe? {
 // the rise stays undecided.
 fn Examination.strengthen(self, sides: Sides) -> Verdict {
   for side in [sides.before[..], sides.after[..]].sorted_by(side => side.size) {
-    if side.size >= window_size { break }
+    if side.size >= max_side_size { break }
 
     // A side may reach into the gaps next to it.
-    start = position(@shape.series, side[0].build)
-    reach = @shape.series[max(start - 1, 0)..min(start + side.size + 1, @shape.series.size)]
+    start = position(@fitted.shape.series, side[0].build)
+    reach =
+      @fitted.shape.series[max(start - 1, 0)..min(start + side.size + 1, @fitted.shape.series.size)]
     if widest_gap(reach, @coverage) is some(probe) { return :needs(probe) }
     if side.size < min_builds { break }
   }
@@ -429,7 +376,10 @@ fn latest_gap(stretch: [Measurement], coverage: Coverage) -> Probe? {
 // A slowdown that was soon fixed looks lasting if another began before the next measurement. So
 // the builds where a fix would show are checked at short intervals.
 fn Examination.recovery_probe(self, first_slow: Size) -> Probe? {
-  end = min(first_slow + @criteria.lasting + min_builds - 1, @series[@series.size - 1].build)
+  end = min(
+    first_slow + @criteria.lasting + min_builds - 1,
+    @fitted.series[@fitted.series.size - 1].build,
+  )
   @coverage.sample(first_slow, end, @check_stride()).first()
 }
 
@@ -439,7 +389,7 @@ fn Examination.lookback_probe(self, sides: Sides) -> Probe? {
   if 2 * sides.time_before() >= sides.time_after() { return none }
 
   end = sides.first_after()
-  start = max(end - 2 * @criteria.lasting, @series[0].build)
+  start = max(end - 2 * @criteria.lasting, @fitted.series[0].build)
   @coverage.sample(start, end, @check_stride()).first()
 }
 

@@ -7,6 +7,9 @@ import ./history { Measurement, log_time, median_time }
 import ./levels { find_levels, least_noise }
 import ./report { Nanoseconds }
 
+// The most measurements that are weighed on each side of a change.
+pub const max_side_size = 32
+
 // A median's standard error is this many times a mean's.
 const median_error_ratio = 1.25
 
