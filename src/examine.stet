@@ -1,38 +1,27 @@
 // Decides what one series shows, and which further reports would settle its doubts.
 import ./broken
 import ./coverage { Coverage, Probe }
-import ./criteria { Criteria, is_slower, min_builds }
-import ./drift { estimate_drift, fit_lines }
+import ./criteria { Criteria, is_slower }
+import ./drift { fit_lines }
 import ./extent { find_extent }
 import ./fitted_series { FittedSeries, fit }
 import ./flips { Explanation, TwoTimes }
-import ./history { Measurement, log_step, log_time, position }
-import ./levels { Level }
-import ./noise { jitter, noise_floor, noise_near, overall_noise, seems_noiseless, step_scatter }
+import ./history { Measurement, log_step, log_time }
+import ./noise { jitter, noise_floor, noise_near }
+import ./probing {
+  detour_probe, duration_probe, evidence_probe, lookback_probe, narrowing_probe, nearby_probe,
+  recovery_probe, short_series_probe, speedup_probe, step_probe,
+}
 import ./sides { Sides, max_side_size }
 import ./slowdown { Slowdown, establish }
 
-// How many measurements the noise is estimated from, if the archive has them. A high estimate gets
-// more, since a few jumps in a short series look like noise.
-const steady_series_size = 8
-const noisy_series_size = 24
-
-// About how many of a slowdown's first `lasting` builds are checked to see that it wasn't fixed.
-const recovery_checks = 8
-
 // How many standard errors a jump has to be. It's high, since thousands of series are tried.
 const min_standard_errors = 5.0
-
-// A rise that's within this many standard errors of `min_rise` could be on either side of it.
-const borderline_errors = 2.0
 
 // A borderline rise is looked into if it's this share of `min_rise`, and this many standard errors.
 // Among thousands of series, noise would often pass a lower bar.
 const likely_share = 0.75
 const likely_errors = 3.0
-
-// A step between two measurements is unusual if it's this many standard deviations of such steps.
-const unusual_step = 6.0
 
 // How much a single step may understate a jump, in standard deviations of the noise.
 const step_allowance = 4.0
@@ -102,11 +91,7 @@ fn judge_series(series: [Measurement], coverage: Coverage, criteria: Criteria) -
   var findings = Findings {}
   if series.size == 1 { return findings }
 
-  is_noisy = overall_noise(series) > noise_floor(criteria)
-  wanted_size = if is_noisy { noisy_series_size } else { steady_series_size }
-  if series.size < wanted_size and widest_gap(series, coverage) is some(probe) {
-    findings.probes.push(probe)
-  }
+  if short_series_probe(series, coverage, criteria) is some(probe) { findings.probes.push(probe) }
 
   examination = Examination { fitted: fit(series, coverage, criteria), coverage, criteria }
   for index in 1..examination.fitted.shape.levels.size {
@@ -118,44 +103,12 @@ fn judge_series(series: [Measurement], coverage: Coverage, criteria: Criteria) -
     }
   }
 
-  if findings.probes.is_empty() and examination.step_probe() is some(probe) {
+  if findings.probes.is_empty()
+      and step_probe(examination.fitted, coverage, criteria) is some(probe) {
     findings.probes.push(probe)
   }
 
   findings
-}
-
-// Small changes and drift can keep a jump from getting a level of its own while the series is
-// sparse. So a step between two measurements is narrowed too, if it's unusual and may be large
-// enough. It's one at a time, since the builds there may show that such steps are only noise.
-fn Examination.step_probe(self) -> Probe? {
-  series = @fitted.shape.series[..]
-  if series.size < 2 { return none }
-
-  drift = estimate_drift(series)
-  is_exact =
-    @fitted.shape.noise <= @criteria.log_rise() and seems_noiseless(@fitted.series, @coverage)
-  scatter = if is_exact {
-    0.0
-  } else {
-    min(step_scatter(series, drift), 2.0.sqrt() * @fitted.usual_noise)
-  }
-
-  for i in 1..series.size {
-    rise = drift.possible_rise(series[i - 1], series[i])
-    may_be_large = is_slower(series[i].time, series[i - 1].time, @criteria.min_rise)
-      or rise + borderline_errors * scatter >= @criteria.log_rise()
-    if may_be_large and rise >= unusual_step * scatter {
-      step = Sides {
-        before: copy series[..i].last_items(min_builds),
-        after: copy series[i..].first_items(min_builds),
-      }
-
-      if @narrowing_probe(step) is some(probe) { return probe }
-    }
-  }
-
-  none
 }
 
 // Judges the change into the level at `index`. Narrowing costs the most downloads, so it waits
@@ -169,26 +122,34 @@ fn Examination.judge_change(self, index: Size) -> Verdict {
   noise =
     noise_near(@fitted.around(window.first_after()), @fitted.usual_noise, @coverage, @criteria)
   sides = @steady(window, noise)
-  if @is_speedup(sides) and @speedup_probe(index) is some(probe) { return :needs(probe) }
+  if @is_speedup(sides) and speedup_probe(index, @fitted, @coverage) is some(probe) {
+    return :needs(probe)
+  }
+
   if not @deserves_a_look(sides, noise) { return :no_slowdown }
-  if @duration_probe(index) is some(probe) { return :needs(probe) }
+  if duration_probe(index, @fitted, @coverage) is some(probe) { return :needs(probe) }
 
   // A peak stays in the shape if it overlaps a detour that couldn't be settled.
   if @fitted.shape.detour_from(index, @criteria) is some(peak) {
     if @fitted.shape.is_brief(peak, @criteria) { return :no_slowdown }
-    if @ends_probe([peak]) is some(probe) { return :needs(probe) }
+    if detour_probe([peak], @fitted.shape, @coverage) is some(probe) { return :needs(probe) }
   }
 
   if not @stands_out(sides, noise) or @may_be_spikes(sides) { return @strengthen(sides) }
 
   clear = sides.without_blur(@fitted.shape.noise)
-  if @narrowing_probe(clear) is some(probe) { return :needs(probe) }
+  if narrowing_probe(clear, @coverage) is some(probe) { return :needs(probe) }
   if not clear.has_enough_builds() { return @strengthen(sides) }
 
   near = @near(clear)
   if @objection(index, near, noise) is some(verdict) { return verdict }
-  if @recovery_probe(near.first_after()) is some(probe) { return :needs(probe) }
-  if @lookback_probe(near) is some(probe) { return :needs(probe) }
+  if recovery_probe(near, @fitted.series, @coverage, @criteria) is some(probe) {
+    return :needs(probe)
+  }
+
+  if lookback_probe(near, @fitted.series, @coverage, @criteria) is some(probe) {
+    return :needs(probe)
+  }
 
   match @explain_rise(index, TwoTimes { fast: sides.time_before(), slow: sides.time_after() }) {
     :flips => return @strengthen(window)
@@ -229,7 +190,7 @@ fn Examination.deserves_a_look(self, sides: Sides, noise: F64) -> Bool {
 
   near = @near(sides)
   near.log_rise() >= likely_share * @criteria.log_rise()
-    and (near.is_large(@criteria.min_rise) or @is_borderline(near, noise))
+    and (near.is_large(@criteria.min_rise) or near.is_borderline(noise, @criteria))
     and (near.log_rise() >= likely_errors * near.error(noise)
       or sides.log_rise() >= likely_errors * sides.error(noise))
 }
@@ -242,8 +203,8 @@ fn Examination.objection(self, index: Size, near: Sides, noise: F64) -> Verdict?
   is_large = near.is_large(@criteria.min_rise)
   may_be_creep = @may_be_creep(index, noise)
   may_be_gradual = may_be_creep or not @has_large_step(near, 0.0)
-  is_in_doubt = @is_borderline(near, noise) or (is_large and may_be_gradual)
-  if is_in_doubt and @closer_look(near) is some(probe) { return :needs(probe) }
+  is_in_doubt = near.is_borderline(noise, @criteria) or (is_large and may_be_gradual)
+  if is_in_doubt and nearby_probe(near, @coverage) is some(probe) { return :needs(probe) }
   if not is_large { return :no_slowdown }
   if not may_be_gradual { return none }
 
@@ -258,10 +219,6 @@ fn Examination.may_be_creep(self, index: Size, noise: F64) -> Bool {
   fit_lines(@window(index), noise).is_gradual_rise(is_among_rises)
 }
 
-fn Examination.is_borderline(self, sides: Sides, noise: F64) -> Bool {
-  (sides.log_rise() - @criteria.log_rise()).abs() < borderline_errors * sides.error(noise)
-}
-
 // Several small rises in a row can add up to a large one. So one of the suspects has to be slower
 // than the measurement before it by `min_rise`, or to fall short of that by less than `allowance`.
 fn Examination.has_large_step(self, sides: Sides, allowance: F64) -> Bool {
@@ -270,14 +227,6 @@ fn Examination.has_large_step(self, sides: Sides, allowance: F64) -> Bool {
     is_slower(span[i].time, span[i - 1].time, @criteria.min_rise)
       or @criteria.log_rise() - log_step(span[i - 1], span[i]) < allowance
   }
-}
-
-// Asks for the nearest unasked build, on the side that has fewer measurements if it can. It fills
-// the whole window in the end, since a few distant measurements would flatten the slope of a creep.
-fn Examination.closer_look(self, sides: Sides) -> Probe? {
-  earlier = @coverage.fill_before(sides.last_before(), max_side_size)
-  later = @coverage.fill_after(sides.first_after(), max_side_size)
-  if sides.before.size < sides.after.size { earlier else later } else { later else earlier }
 }
 
 fn Examination.stands_out(self, sides: Sides, noise: F64) -> Bool {
@@ -305,104 +254,11 @@ fn cautious_rise(sides: Sides) -> F64 {
   log_time(sides.time_after()) - log_time(times[times.size / 2])
 }
 
-// A peak or a dip that isn't yet known to have lasted needs a closer look at its ends, if it
-// touches the level that this change starts from.
-fn Examination.duration_probe(self, index: Size) -> Probe? {
-  earlier = @fitted.shape.levels[index - 1]
-  @ends_probe(
-    @fitted.detours.filter(detour => detour.start <= earlier.end and earlier.start <= detour.end)
-  )
-}
-
-fn Examination.ends_probe(self, detours: [Level]) -> Probe? {
-  detours
-    .flat_map(detour => [detour.start, detour.end])
-    .filter_map(position => widest_gap(@fitted.shape.series[position - 1..position + 1], @coverage))
-    .max_by(probe => probe.end - probe.start)
-}
-
-// A speedup masks any smaller slowdown that follows it before the next measurement. So it's
-// bisected too, until there's no room for one. If it may only be part of a blip, that's settled
-// first.
-fn Examination.speedup_probe(self, index: Size) -> Probe? {
-  split = @fitted.shape.levels[index].start
-  (start, end) = (@fitted.shape.series[split - 1].build + 1, @fitted.shape.series[split].build)
-  if end - start < min_builds { return none }
-  @duration_probe(index) else @coverage.bisect(start, end)
-}
-
-// Asks for another measurement, on the side that has fewer if it can. If nothing more could help,
-// the rise stays undecided.
+// If no further measurement could help, a large rise stays undecided.
 fn Examination.strengthen(self, sides: Sides) -> Verdict {
-  for side in [sides.before[..], sides.after[..]].sorted_by(side => side.size) {
-    if side.size >= max_side_size { break }
-
-    // A side may reach into the gaps next to it.
-    start = position(@fitted.shape.series, side[0].build)
-    reach =
-      @fitted.shape.series[max(start - 1, 0)..min(start + side.size + 1, @fitted.shape.series.size)]
-    if widest_gap(reach, @coverage) is some(probe) { return :needs(probe) }
-    if side.size < min_builds { break }
+  if evidence_probe(sides, @fitted.shape, @coverage, @criteria) is some(probe) {
+    return :needs(probe)
   }
 
-  if not sides.is_large(@criteria.min_rise) { return :no_slowdown }
-
-  // If the last fast time was a stray, the rise began earlier, and has more builds to show it.
-  if latest_gap(sides.before.last_items(2), @coverage) is some(probe) { return :needs(probe) }
-
-  :undecided(sides)
-}
-
-// Bisects the suspect builds. Then it fills in the nearest few on each side, since one stray
-// measurement on the way may have sent the bisection to the wrong place.
-fn Examination.narrowing_probe(self, sides: Sides) -> Probe? {
-  @coverage.bisect(sides.last_before() + 1, sides.first_after())
-    else earliest_gap(sides.after.first_items(min_builds), @coverage)
-    else latest_gap(sides.before.last_items(min_builds), @coverage)
-}
-
-// Returns a probe for the oldest unasked build between these measurements.
-fn earliest_gap(stretch: [Measurement], coverage: Coverage) -> Probe? {
-  probe = try coverage.bisect(stretch[0].build, stretch[stretch.size - 1].build)
-  Probe { ..probe, aim: probe.start }
-}
-
-// Returns a probe for the newest unasked build between these measurements.
-fn latest_gap(stretch: [Measurement], coverage: Coverage) -> Probe? {
-  probe = try coverage.bisect(stretch[0].build, stretch[stretch.size - 1].build)
-  Probe { ..probe, aim: probe.end - 1 }
-}
-
-// A slowdown that was soon fixed looks lasting if another began before the next measurement. So
-// the builds where a fix would show are checked at short intervals.
-fn Examination.recovery_probe(self, first_slow: Size) -> Probe? {
-  end = min(
-    first_slow + @criteria.lasting + min_builds - 1,
-    @fitted.series[@fitted.series.size - 1].build,
-  )
-  @coverage.sample(first_slow, end, @check_stride()).first()
-}
-
-// A time that more than doubles may be a return from broken builds. They, and a slowdown that came
-// before them, could each fit between two surveyed builds. So those are checked in the same way.
-fn Examination.lookback_probe(self, sides: Sides) -> Probe? {
-  if 2 * sides.time_before() >= sides.time_after() { return none }
-
-  end = sides.first_after()
-  start = max(end - 2 * @criteria.lasting, @fitted.series[0].build)
-  @coverage.sample(start, end, @check_stride()).first()
-}
-
-fn Examination.check_stride(self) -> Size {
-  max(@criteria.lasting.ceil_div(recovery_checks), min_builds)
-}
-
-// Returns a probe for the widest gap between these measurements that has builds left to ask about.
-fn widest_gap(series: [Measurement], coverage: Coverage) -> Probe? {
-  var gaps = List<Probe>()
-  for i in 1..series.size {
-    if coverage.bisect(series[i - 1].build + 1, series[i].build) is some(gap) { gaps.push(gap) }
-  }
-
-  gaps.max_by(gap => gap.end - gap.start)
+  if sides.is_large(@criteria.min_rise) { :undecided(sides) } else { :no_slowdown }
 }

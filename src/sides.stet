@@ -2,7 +2,7 @@
 //
 // A level takes in small changes, so its median may be a time that the shader had long since left.
 import ./coverage { Coverage }
-import ./criteria { Percent, is_slower, min_builds }
+import ./criteria { Criteria, Percent, is_slower, min_builds }
 import ./history { Measurement, log_time, median_time }
 import ./levels { find_levels, least_noise }
 import ./report { Nanoseconds }
@@ -12,6 +12,9 @@ pub const max_side_size = 32
 
 // A median's standard error is this many times a mean's.
 const median_error_ratio = 1.25
+
+// A rise that's within this many standard errors of `min_rise` could be on either side of it.
+pub const borderline_errors = 2.0
 
 // A split that fits worse than the best by this much is about a hundred times less likely.
 const implausible_cost = 9.0
@@ -52,6 +55,10 @@ pub fn Sides.is_large(self, min_rise: Percent) -> Bool {
 // Returns the standard error of `log_rise`.
 pub fn Sides.error(self, noise: F64) -> F64 {
   median_error_ratio * noise * (1.0 / F64(@before.size) + 1.0 / F64(@after.size)).sqrt()
+}
+
+pub fn Sides.is_borderline(self, noise: F64, criteria: Criteria) -> Bool {
+  (@log_rise() - criteria.log_rise()).abs() < borderline_errors * @error(noise)
 }
 
 // Whether each side has only measurements from the same side of `other`.
