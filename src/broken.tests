@@ -1,14 +1,14 @@
 import ./samples { coverage_of, series_of }
 
-fn working_of(times: [Int], unasked: [Int] = []) -> Working {
+fn sound_builds_of(times: [Int], unasked: [Int] = []) -> SoundBuilds {
   set_aside(series_of(times), coverage_of(times, unasked), Criteria { min_rise: 5, lasting: 4 })
 }
 
 // Three builds of 100 ns come first, and are numbered -3 to -1.
 fn broken_builds(times: [Int]) -> List<Int> {
   all_times = List.filled(3, 100) + copy times
-  working = working_of(all_times).series
-  series_of(all_times).filter(other => not working.has(other)).map(broken => broken.build - 3)
+  sound = sound_builds_of(all_times).series
+  series_of(all_times).filter(other => not sound.has(other)).map(broken => broken.build - 3)
 }
 
 test broken_builds {
@@ -28,7 +28,7 @@ test broken_builds {
 
 test "it looks for a slowdown just before a fall, only if the shader is slower after it" {
   start: List<Int> = [100, 100, 100, 0, 0, 5, 5]
-  expect working_of(start + [130, 130], unasked: [3, 4]).probes
+  expect sound_builds_of(start + [130, 130], unasked: [3, 4]).probes
     == [Probe { start: 3, end: 5, aim: 4 }]
-  expect working_of(start + [100, 100], unasked: [3, 4]).probes.is_empty()
+  expect sound_builds_of(start + [100, 100], unasked: [3, 4]).probes.is_empty()
 }

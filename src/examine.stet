@@ -14,6 +14,7 @@ import ./slowdown { Slowdown }
 pub data Findings {
   slowdowns: List<Slowdown> = [],
   undecided: List<Sides> = [],
+  newest: List<Measurement> = [],  // the three newest that aren't of broken builds
   probes: List<Probe> = [],
 }
 
@@ -30,24 +31,27 @@ pub fn examine(
   claim every found in result.slowdowns { found.sides.is_drawn_from(series) }
   claim every rise in result.undecided { rise.is_drawn_from(series) }
   claim every found in result.slowdowns { found.has_three_slow_builds(criteria.min_rise) }
+  claim if not result.slowdowns.is_empty() {
+    result.newest == broken.set_aside(series, coverage, criteria).series.last_items(3)
+  }
 
   // Seeking a machine takes a round for each build, and judging the series in each would be slow.
   extent = find_extent(series, coverage, criteria, has_run)
   if extent.is_seeking_machine { return Findings { probes: extent.probes } }
 
-  working = broken.set_aside(series, coverage, criteria)
-  var findings = judge_series(working.series, coverage, criteria)
-  var probes = extent.probes + working.probes + findings.probes
+  sound = broken.set_aside(series, coverage, criteria)
+  var findings = judge_series(sound.series, coverage, criteria)
+  var probes = extent.probes + sound.probes + findings.probes
 
   // One fast result at the end may be a stray, so it mustn't clear anything. But it can't just be
   // dropped, since in a noisy series it may be one of the slow builds that a slowdown needs.
-  if working.series.last_items(2) is [previous, last] and looks_faster(last, previous, criteria) {
-    without_last = judge_series(working.series[..working.series.size - 1], coverage, criteria)
+  if sound.series.last_items(2) is [previous, last] and looks_faster(last, previous, criteria) {
+    without_last = judge_series(sound.series[..sound.series.size - 1], coverage, criteria)
     probes.extend(without_last.probes)
     if without_last.gravity() > findings.gravity() { findings = without_last }
   }
 
-  Findings { ..findings, probes }
+  Findings { ..findings, newest: copy sound.series.last_items(3), probes }
 }
 
 // Taking back half of the smallest rise is enough to pass for a fix.

@@ -1,5 +1,6 @@
 // Chooses the report that would do most to settle a doubt about a series, or about a change in it.
 // Each of these returns none once the archive has nothing more to offer.
+import ./broken { may_end_broken_builds }
 import ./coverage { Coverage, Probe }
 import ./criteria { Criteria, is_slower, min_builds }
 import ./drift { estimate_drift }
@@ -100,15 +101,15 @@ pub fn recovery_probe(
   coverage.sample(start, end, check_stride(criteria)).first()
 }
 
-// A time that more than doubles may be a return from broken builds. They, and a slowdown that came
-// before them, could each fit between two surveyed builds. So those are checked in the same way.
+// A very large rise may be a return from broken builds. They, and a slowdown that came before them,
+// could each fit between two surveyed builds. So those are checked in the same way.
 pub fn lookback_probe(
   sides: Sides,
   series: [Measurement],
   coverage: Coverage,
   criteria: Criteria,
 ) -> Probe? {
-  if 2 * sides.time_before() >= sides.time_after() { return none }
+  if not may_end_broken_builds(sides) { return none }
 
   end = sides.first_after()
   start = max(end - 2 * criteria.lasting, series[0].build)

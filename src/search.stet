@@ -264,8 +264,7 @@ fn Search.outcome(self) -> Outcome {
   for subject, series in @history.series {
     findings = @examine(subject, series)
     for slowdown in findings.slowdowns {
-      working = broken.set_aside(series, @coverage, @criteria).series
-      outcome.slowed.push(Slowed { subject, slowdown, newest: copy working.last_items(3) })
+      outcome.slowed.push(Slowed { subject, slowdown, newest: findings.newest })
     }
 
     for rise in findings.undecided { outcome.doubtful.push(Doubtful { subject, rise }) }

@@ -1,12 +1,19 @@
-// A series with its blips taken out: the spikes and dips that are known not to have lasted.
+// A series split into levels, and how to take out its blips: the spikes and dips that are known not
+// to have lasted.
 import ./coverage { Coverage }
 import ./criteria { Criteria, min_builds }
 import ./drift { fit_lines }
 import ./history { Measurement, log_time, median_time }
 import ./levels { Level, find_levels }
+import ./report { Nanoseconds }
 import ./sides { Sides }
 
+// `noise` is what the levels were fitted with.
 pub data Shape { series: List<Measurement>, levels: List<Level>, noise: F64 }
+
+pub fn Shape.of(series: [Measurement], noise: F64) -> Shape {
+  Shape { series: copy series, levels: find_levels(series, noise), noise }
+}
 
 pub fn without_blips(
   series: [Measurement],
@@ -16,12 +23,12 @@ pub fn without_blips(
 ) -> Shape {
   claim every measurement in result.series { series.has(measurement) }
 
-  var kept = copy series
+  var shape = Shape.of(series, noise)
   loop {
-    shape = Shape { series: kept, levels: find_levels(kept, noise), noise }
     blips = shape.next_blips(coverage, criteria)
     if blips.is_empty() { return shape }
-    for _, blip in reverse blips { kept.remove_range(blip.start, blip.end) }
+    for _, blip in reverse blips { shape.series.remove_range(blip.start, blip.end) }
+    shape.levels = find_levels(shape.series, noise)
   }
 }
 
@@ -114,7 +121,7 @@ pub fn Shape.sides(self, index: Size) -> Sides {
   Sides { before: copy @measurements(index - 1), after: copy @measurements(index) }
 }
 
-fn Shape.measurements(self, index: Size) -> [Measurement] {
+pub fn Shape.measurements(self, index: Size) -> [Measurement] {
   @series[@levels[index].start..@levels[index].end]
 }
 
@@ -123,4 +130,6 @@ pub fn Shape.rises_at(self, index: Size) -> Bool {
   0 < index < @levels.size and @height(index) > @height(index - 1)
 }
 
-fn Shape.height(self, index: Size) -> F64 { log_time(median_time(@measurements(index))) }
+pub fn Shape.time(self, index: Size) -> Nanoseconds { median_time(@measurements(index)) }
+
+fn Shape.height(self, index: Size) -> F64 { log_time(@time(index)) }

@@ -81,7 +81,7 @@ pub fn Sides.steady(self, noise: F64, coverage: Coverage) -> Sides {
 
   @cut(outward => {
     steady = find_levels(outward, max(noise, least_noise))[0].size()
-    max(steady, unbroken_count(outward.first_items(min_builds), coverage))
+    max(steady, count_before_gap(outward.first_items(min_builds), coverage))
   })
 }
 
@@ -91,7 +91,7 @@ pub fn Sides.near(self, lasting: Size, coverage: Coverage) -> Sides {
 
   @cut(outward => {
     near = outward.count(other => (other.build - outward[0].build).abs() < lasting)
-    max(near, unbroken_count(outward, coverage))
+    max(near, count_before_gap(outward, coverage))
   })
 }
 
@@ -134,7 +134,7 @@ fn Sides.cut(self, count: fn([Measurement]) -> Size) -> Sides {
 }
 
 // Returns how many measurements come before the first gap that has an unasked build.
-fn unbroken_count(outward: [Measurement], coverage: Coverage) -> Size {
+fn count_before_gap(outward: [Measurement], coverage: Coverage) -> Size {
   for i in 1..outward.size {
     if not coverage.are_neighbors(outward[i - 1].build, outward[i].build) { return i }
   }
