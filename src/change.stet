@@ -225,11 +225,20 @@ fn Change.rule_out_flips(self) -> Verdict? {
 
 // The stages only propose a slowdown. It still has to pass the proved check.
 fn Change.conclude(self, near: Sides) -> Verdict {
+  claim if result is :slowed(found) {
+    found.sides == near and found.has_three_slow_builds(@criteria.min_rise)
+  }
+
+  claim if result is :undecided(rise) { rise == @steady }
+
   :slowed(establish(near, @criteria.min_rise) else return @verdict_on_weak_evidence(@steady))
 }
 
 // Asks for another measurement. If none could help, a large rise is undecided.
 fn Change.verdict_on_weak_evidence(self, sides: Sides) -> Verdict {
+  claim result is not :slowed(_)
+  claim if result is :undecided(rise) { rise == sides }
+
   if evidence_probe(sides, @fitted.shape, @coverage, @criteria) is some(probe) {
     return :needs(probe)
   }

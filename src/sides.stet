@@ -27,9 +27,17 @@ pub spec fn Sides.is_drawn_from(self, series: [Measurement]) -> Bool {
     and (every later in @after { series.has(later) })
 }
 
-pub fn Sides.time_before(self) -> Nanoseconds { median_time(@before) }
+pub fn Sides.time_before(self) -> Nanoseconds {
+  require not @before.is_empty()
 
-pub fn Sides.time_after(self) -> Nanoseconds { median_time(@after) }
+  median_time(@before)
+}
+
+pub fn Sides.time_after(self) -> Nanoseconds {
+  require not @after.is_empty()
+
+  median_time(@after)
+}
 
 pub fn Sides.percent(self) -> F64 {
   (from, to) = (@time_before(), @time_after())
