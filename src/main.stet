@@ -10,12 +10,13 @@ import system
 import ./archive { Archive }
 import ./build_server { BuildServer }
 import ./criteria { BuildCount, Criteria, Percent, min_builds }
+import ./failure { Failure, memory_failure }
+import ./fetcher { Fetcher }
 import ./fixes
 import ./json_output
 import ./known { Known }
-import ./memory { Memory }
+import ./memory { Memory, unsettled_builds }
 import ./recap { Recap }
-import ./report { Report }
 import ./search { Outcome, Slowed }
 import ./text_output
 
@@ -53,9 +54,6 @@ Options is cli.Cli {
 // The search's claims are about calls of `ask`. So every download is made inside one, and alone.
 claim before Archive.report(_, _) inside search.ask { Archive.report never called }
 
-// The ways that a run can fail. Each one holds the message for the user.
-type Failure = bad_usage(LogLine) | no_answer(LogLine)
-
 fn connect() -> (BuildServer, Archive, Url) {
   builds_url = settings.url("BUILDS_URL") else fail error.bad_request("BUILDS_URL isn't set")
   archive_url = settings.url("ARCHIVE_URL") else fail error.bad_request("ARCHIVE_URL isn't set")
@@ -64,11 +62,8 @@ fn connect() -> (BuildServer, Archive, Url) {
 
 fn open_memory(options: Options, archive_url: Url) -> Memory? {
   folder = try options.memory
-  memory.open(folder.path(), archive_url) catch e { fail memory_failure(e) }
+  Memory.open(folder.path(), archive_url) catch e { fail memory_failure(e) }
 }
-
-// The error's path is the folder, or a file in it.
-fn memory_failure(e: io.Error) -> Failure { :no_answer("can't use the --memory folder: {e}") }
 
 fn position_of(id: Str, order: [Text]) -> Size {
   order.find_where(other => other == id)
@@ -85,77 +80,13 @@ fn chosen_builds(order: [Text], options: Options) -> List<Text> {
   copy order[first..last + 1]
 }
 
-// Where reports come from, and which of them to pass over or not to keep.
-data Sources { archive: Archive, memory: Memory?, skipped: List<Text>, unsettled: Set<Text> }
-
-// Counts the reports that came from memory, across the search's tasks.
-shared port Recalled = Counter { add_one, total }
-
-type Counter { count: Int = 0 }
-
-fn Counter.add_one(edit self) { @count += 1 }
-
-fn Counter.total(self) -> Int { @count }
-
-fn download(sources: Sources, id: Text) -> Report? {
-  claim if succeeds { Archive.report never failed }
-
-  // A build has no results only if the user or the archive says so.
-  claim if succeeds and result is none {
-    sources.skipped.has(id) or Archive.report(_, id) returned none
-  }
-
-  // A report is passed on as the archive sent it, or as it was recalled.
-  claim if succeeds and result is not none {
-    (any Archive.report(_, asked) returned sent { asked == id and identical(sent, result) })
-      or any Memory.recall(_, asked) returned kept { asked == id and identical(kept, result) }
-  }
-
-  // **Only a settled build's results are kept,** and as the archive sent them.
-  claim before Memory.keep(_, kept) {
-    not sources.unsettled.has(kept.build)
-      and kept.has_results()
-      and any Archive.report(_, _) returned some(sent) { identical(sent, kept) }
-  }
-
-  if sources.skipped.has(id) { return none }
-  if sources.memory is some(night) and night.recall(id) is some(kept) {
-    Recalled.add_one()
-    return kept
-  }
-
-  sent = sources.archive.report(id) catch e {
-    fail Failure.no_answer("can't get the report of {id}: {e}")
-  }
-
-  report = try sent
-  if sources.memory is some(night) and report.has_results() and not sources.unsettled.has(id) {
-    night.keep(report) catch e { fail memory_failure(e) }
-  }
-
-  report
-}
-
-fn search_archive(sources: Sources, builds: [Text], options: Options) -> Outcome {
-  criteria = Criteria { min_rise: options.min_rise, lasting: options.lasting }
-  outcome = search.run(builds.size, criteria, position => {
-    // What the search gets for a position is the report of the build that's there.
-    claim if succeeds and result is some(report) { report.build == builds[position] }
-    claim if succeeds {
-      any download(_, id) returned sent { id == builds[position] and identical(sent, result) }
-    }
-
-    download(sources, builds[position])
-  })
-
-  // Otherwise a wrong ARCHIVE_URL, where every report is a 404, would pass for good news.
+// A wrong ARCHIVE_URL, where every report is a 404, mustn't pass for good news.
+fn check_results_are_enough(outcome: Outcome) {
   if outcome.short_series_count == outcome.series_count {
     fail Failure.no_answer(
       "too few results: no shader was measured alike on {2 * min_builds} builds"
     )
   }
-
-  outcome
 }
 
 // A farm that has stopped mustn't pass for good news.
@@ -168,9 +99,8 @@ fn check_results_are_recent(outcome: Outcome, builds: [Text], lasting: BuildCoun
   }
 }
 
-fn known_slowdowns(night: Memory?) -> Known {
-  some(found) = night else return Known.of([])
-  found.known() catch e { fail memory_failure(e) }
+fn known_slowdowns(memory: Memory?) -> Known {
+  (memory?.known() catch e { fail memory_failure(e) }) else Known.of([])
 }
 
 // Whether these are the slowdowns that the search found, less the fixed ones if that was asked for.
@@ -223,40 +153,40 @@ fn run(options: Options) -> Bool {
   // **A run that has made something known doesn't then fail.**
   claim if fails { Memory.make_known never returned _ }
 
-  // The rule for which reports are kept is on `download`, so nothing else may keep one.
-  claim never uses Memory.keep except [download]
+  // The rule for which reports are kept is on `Fetcher.report`, so nothing else may keep one.
+  claim never uses Memory.keep except [Fetcher.report]
 
   // **Without --memory, no file is touched.**
-  claim if options.memory is none { memory.open never called }
+  claim if options.memory is none { Memory.open never called }
   claim never uses files except [
-    memory.open,
+    Memory.open,
     Memory.keep,
     Memory.recall,
     Memory.known,
     Memory.make_known,
   ]
 
-  (server, reports, archive_url) = connect() catch e { fail Failure.bad_usage("{e}") }
-  night = open_memory(options, archive_url)
+  (server, archive, archive_url) = connect() catch e { fail Failure.bad_usage("{e}") }
+  memory = open_memory(options, archive_url)
   order = server.build_order() catch e { fail Failure.no_answer("can't get the build order: {e}") }
   builds = chosen_builds(order, options)
-  sources = Sources {
-    archive: reports,
-    memory: night,
+  fetcher = Fetcher {
+    archive,
+    memory,
     skipped: options.skip,
-    unsettled: memory.unsettled_builds(order, options.settle else default_settle),
+    unsettled: unsettled_builds(order, options.settle else default_settle),
   }
 
-  (found, recalled_count) = with Recalled = Counter {} {
-    (search_archive(sources, builds, options), Recalled.total())
-  }
+  criteria = Criteria { min_rise: options.min_rise, lasting: options.lasting }
+  (found, recalled_count) = fetcher.search(builds, criteria)
+  check_results_are_enough(found)
 
   outcome = if options.unfixed { fixes.leave_out(found, options.min_rise) } else { found }
-  known_before = known_slowdowns(sources.memory)
+  known_before = known_slowdowns(fetcher.memory)
   has_new = outcome.slowed.any(slowed => not known_before.has(slowed, builds))
   if not has_new { check_results_are_recent(outcome, builds, options.lasting) }
 
-  recap = sources.memory.map(_ => Recap.of(outcome, builds, known_before, recalled_count))
+  recap = fetcher.memory.map(_ => Recap.of(outcome, builds, known_before, recalled_count))
   output = if options.json {
     json_output.render(outcome, builds, recap)
   } else {
@@ -264,8 +194,8 @@ fn run(options: Options) -> Bool {
   }
 
   io.write_stdout(output) catch e { fail Failure.no_answer("the output is incomplete: {e}") }
-  if sources.memory is some(kept) and not options.peek {
-    kept.make_known(known_before.additions(outcome.slowed, builds)) catch e {
+  if not options.peek {
+    fetcher.memory?.make_known(known_before.additions(outcome.slowed, builds)) catch e {
       fail memory_failure(e)
     }
   }

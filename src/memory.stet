@@ -15,7 +15,7 @@ KeptReport is Bytes { is_saved = true }
 data Reported { blames: List<Blame> }
 Reported is Bytes { is_saved = true }
 
-pub fn open(folder: Path, archive_url: Url) -> Memory {
+pub fn Memory.open(folder: Path, archive_url: Url) -> Memory {
   Memory { files: sealed_files.open(folder, archive_url) }
 }
 

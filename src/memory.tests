@@ -3,7 +3,7 @@ import ./report { Run, Timing }
 
 with Fs, Disk, FileInfo, FileControl = FakeDisk.new()
 
-fn opened() -> Memory { open("night", "https://archive.example") }
+fn opened() -> Memory { Memory.open("night", "https://archive.example") }
 
 test "any report is recalled just as it was kept" (report: Report) {
   opened().keep(report)
@@ -15,14 +15,14 @@ test "a report is kept even if its task has been canceled" {
   timing = Timing { name: "w", source: "s1", nanoseconds: [1000] }
   run = Run { setup: Map.of_pairs([("gpu", "A")]), shaders: [timing] }
   report = Report { build: "b1", runs: [run] }
-  night = opened()
+  memory = opened()
   tasks.cancel_when(
     () => {
       expect tasks.sleep(1h) is not :woke
-      night.keep(report)
+      memory.keep(report)
     },
     () => {},
   )
 
-  expect night.recall("b1") == report
+  expect memory.recall("b1") == report
 }
