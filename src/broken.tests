@@ -1,7 +1,7 @@
 import ./samples { coverage_of, series_of }
 
-fn sound_builds_of(times: [Int], unasked: [Int] = []) -> SoundBuilds {
-  set_aside(series_of(times), coverage_of(times, unasked), Criteria { min_rise: 5, lasting: 4 })
+fn sound_builds_of(times: [Int]) -> SoundBuilds {
+  set_aside(series_of(times), coverage_of(times), Criteria { min_rise: 5, lasting: 4 })
 }
 
 // Three builds of 100 ns come first, and are numbered -3 to -1.
@@ -27,8 +27,7 @@ test broken_builds {
 }
 
 test "it looks for a slowdown just before a fall, only if the shader is slower after it" {
-  start: List<Int> = [100, 100, 100, 0, 0, 5, 5]
-  expect sound_builds_of(start + [130, 130], unasked: [3, 4]).probes
-    == [Probe { start: 3, end: 5, aim: 4 }]
-  expect sound_builds_of(start + [100, 100], unasked: [3, 4]).probes.is_empty()
+  start: List<Int> = [100, 100, 100, -1, -1, 5, 5]
+  expect sound_builds_of(start + [130, 130]).probes == [Probe { start: 3, end: 5, aim: 4 }]
+  expect sound_builds_of(start + [100, 100]).probes.is_empty()
 }

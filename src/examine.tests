@@ -1,11 +1,8 @@
 import random
 import ./samples { coverage_of, flipping_times, series_of }
 
-// A time of 0 is a build without results, and -1 is one that hasn't been asked about.
 fn findings_of(times: [Int]) -> Findings {
-  unasked = List.filled_by(times.size, build => build).filter(build => times[build] < 0)
-  series = series_of(times.map(time => max(time, 0)))
-  examine(series, coverage_of(times, unasked), Criteria { min_rise: 5, lasting: 5 }, _ => true)
+  examine(series_of(times), coverage_of(times), Criteria { min_rise: 5, lasting: 5 }, _ => true)
 }
 
 fn suspects(times: [Int]) -> List<(Size, Size)> {
@@ -88,7 +85,7 @@ test "a last result that's only a little faster still counts as a slow build" {
 
 test "it looks for the ends of a series that other reports don't have" {
   // Builds 0 and 8 have reports, but of another source.
-  coverage = coverage_of([100; 9], unasked: [1, 2, 3, 5, 6, 7])
+  coverage = coverage_of([100, -1, -1, -1, 100, -1, -1, -1, 100])
   findings =
     examine(series_of([0, 0, 0, 0, 100]), coverage, Criteria { min_rise: 5, lasting: 5 }, _ => true)
   expect findings.probes.map(probe => probe.aim) == [2, 6]

@@ -1,14 +1,4 @@
-import ./report { Subject }
-import ./samples { series_of }
-import ./sides { Sides }
-
-fn slowed_in(shader: Str, first: Int, last: Int, time: Int = 120) -> Slowed {
-  series = series_of(List.filled(first, 100) + List.filled(last - first, 0) + [time, time, time])
-  sides = Sides { before: copy series[..first], after: copy series[first..] }
-  found = slowdown.establish(sides, 5) else panic("it's a clear jump")
-  subject = Subject { setup: Frozen.of([]), shader, source: "s1" }
-  Slowed { subject, slowdown: found, newest: copy series[first..] }
-}
+import ./samples { slowed_at, subject_of }
 
 fn names(members: [Slowed]) -> Text { members.map(slowed => slowed.subject.shader).join(" ") }
 
@@ -20,39 +10,49 @@ fn summary(all_slowed: [Slowed]) -> List<Text> {
 }
 
 test "shaders with the same range are one group, worst first" {
-  all_slowed = [slowed_in("a", 9, 9), slowed_in("b", 4, 6), slowed_in("c", 9, 9, time: 200)]
+  all_slowed = [
+    slowed_at(9, 9, subject_of("a")),
+    slowed_at(4, 6, subject_of("b")),
+    slowed_at(9, 9, subject_of("c"), time: 2000),
+  ]
   expect summary(all_slowed) == ["4-6: b ()", "9-9: c a ()"]
 }
 
 test "a wider range may belong to the one group that it overlaps" {
-  expect summary([slowed_in("a", 4, 9), slowed_in("b", 9, 9)]) == ["9-9: b (a)"]
+  all_slowed = [slowed_at(4, 9, subject_of("a")), slowed_at(9, 9, subject_of("b"))]
+  expect summary(all_slowed) == ["9-9: b (a)"]
 }
 
 test "a range that overlaps two groups joins neither" {
-  all_slowed = [slowed_in("a", 4, 9), slowed_in("b", 5, 5), slowed_in("c", 8, 8)]
+  all_slowed = [
+    slowed_at(4, 9, subject_of("a")),
+    slowed_at(5, 5, subject_of("b")),
+    slowed_at(8, 8, subject_of("c")),
+  ]
   expect summary(all_slowed) == ["4-9: a ()", "5-5: b ()", "8-8: c ()"]
 }
 
 test "shaders with the same range stay together, whatever is ranked between them" {
   all_slowed = [
-    slowed_in("a", 5, 5),
-    slowed_in("b", 5, 7, time: 200),
-    slowed_in("c", 7, 9, time: 150),
-    slowed_in("d", 5, 7),
+    slowed_at(5, 5, subject_of("a")),
+    slowed_at(5, 7, subject_of("b"), time: 2000),
+    slowed_at(7, 9, subject_of("c"), time: 1500),
+    slowed_at(5, 7, subject_of("d")),
   ]
   expect summary(all_slowed) == ["5-5: a (b d)", "7-9: c ()"]
 }
 
 type Position = Int where 3 <= it <= 9
-type Time = Int where 120 <= it <= 123
+type Time = Int where 1200 <= it <= 1203
 
 test "each slowdown is in exactly one group, whose heading is true of it" (
   drawn: List<(Position, Position, Time)>,
 ) {
   // Each slowdown's name is its position here.
   ranges = drawn.map(((a, b, _)) => Range { first: min(a, b), last: max(a, b) })
-  all_slowed =
-    List.filled_by(drawn.size, i => slowed_in("{i}", ranges[i].first, ranges[i].last, drawn[i].2))
+  all_slowed = List.filled_by(drawn.size, i => {
+    slowed_at(ranges[i].first, ranges[i].last, subject_of("{i}"), time: drawn[i].2)
+  })
 
   groups = group(all_slowed)
   placed = groups.flat_map(found => found.members + found.possible_members)

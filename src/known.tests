@@ -1,19 +1,4 @@
-import ./history { Measurement }
-import ./sides { Sides }
-import ./slowdown
-
-fn subject_of(shader: Str, source: Str = "s1", gpu: Str = "A") -> Subject {
-  setup: List<(Text, Text)> = [("gpu", gpu)]
-  Subject { setup: Frozen.of(setup), shader, source }
-}
-
-// A slowdown whose suspects are the builds at `first` to `last`.
-fn slowed_at(first: Size, last: Size, subject: Subject = subject_of("w")) -> Slowed {
-  before = List.filled_by(3, i => Measurement { build: first - 3 + i, time: 10, sample_count: 1 })
-  after = List.filled_by(3, i => Measurement { build: last + i, time: 20, sample_count: 1 })
-  found = slowdown.establish(Sides { before, after }, 5) else panic("it doubles")
-  Slowed { subject, slowdown: found, newest: after }
-}
+import ./samples { slowed_at, subject_of }
 
 fn ids_from(first: Int) -> List<Text> { List.filled_by(30, i => "b{first + i}") }
 

@@ -9,6 +9,7 @@ import server/scenarios {
 import ./audit
 import ./made_up_archive { MadeUpArchive }
 import ./report
+import ./samples { stepping }
 
 with scenarios
 
@@ -500,10 +501,7 @@ test "a shader that flips can still slow down" {
 
 // ## A farm that has stopped
 
-// Each build up to `newest` takes 1000 ns, and the rest have no report.
-fn stopped_after(newest: Int, build_count: Size = 200) -> List<Int> {
-  List.filled_by(build_count, build => if build <= newest { 1000 } else { 0 })
-}
+const stopped_after_b177 = stepping([(178, 0)])
 
 fn no_answer(message: Str) -> CommandResult {
   CommandResult { exit_code: 3, stderr: "shader-slowed: {message}\n" }
@@ -511,8 +509,8 @@ fn no_answer(message: Str) -> CommandResult {
 
 test "a farm that stopped long ago gives no answer" {
   with_servers(() => {
-    expect run_on(stopped_after(39, 1000)) == no_answer("no results after b39 (960 builds)")
-    expect run_on(stopped_after(39, 1040)) == no_answer("no results after b39 (1,000 builds)")
+    expect run_on(stepping([(40, 0)], 1000)) == no_answer("no results after b39 (960 builds)")
+    expect run_on(stepping([(40, 0)], 1040)) == no_answer("no results after b39 (1,000 builds)")
   })
 }
 
@@ -523,25 +521,25 @@ test "a few newest builds without results are pointed out" {
       ("--to b178", "179 builds, b0 to b178", "No results after b177 (1 build).\nUsed"),
       ("--to b177", "178 builds, b0 to b177", "Used"),
     )
-    result = run_on(stopped_after(177), arguments)
+    result = run_on(stopped_after_b177, arguments)
     expect is_all_clear(result) and result.stdout.contains("Searched {searched}.\n{next_line}")
 
-    output = json.parse(run_on(stopped_after(177), "--json {arguments}").stdout)
+    output = json.parse(run_on(stopped_after_b177, "--json {arguments}").stdout)
     expect output.at("summary").at("newest_with_results").text() == "b177"
   })
 }
 
 test "--lasting builds without results are too many, counting a skipped one" {
   with_servers(() => {
-    expect run_on(stopped_after(177), each("--skip b177", "--skip b177 --json"))
+    expect run_on(stopped_after_b177, each("--skip b177", "--skip b177 --json"))
       == no_answer("no results after b176 (23 builds)")
-    expect is_all_clear(run_on(stopped_after(177), "--skip b177 --lasting 24"))
+    expect is_all_clear(run_on(stopped_after_b177, "--skip b177 --lasting 24"))
   })
 }
 
 test "a slowdown from before the farm stopped is still reported" {
   with_servers(() => {
-    result = run_on(List.filled(50, 1000) + List.filled(50, 1300) + List.filled(100, 0))
+    result = run_on(stepping([(50, 1300), (100, 0)]))
     expect result.exit_code == 1 and headings(result.stdout) == ["1 shader slowed at build b50:"]
     expect result.stdout.contains("b0 to b199.\nNo results after b99 (100 builds).\n")
   })
@@ -549,7 +547,7 @@ test "a slowdown from before the farm stopped is still reported" {
 
 test "too few results are named before a farm that has stopped" {
   with_servers(() => {
-    expect run_on(stopped_after(each(-1, 4)))
+    expect run_on(stepping([(each(0, 5), 0)]))
       == no_answer("too few results: no shader was measured alike on 6 builds")
   })
 }
@@ -583,14 +581,10 @@ test "however the newest builds lack results, only fewer than --lasting may" (se
 
 // ## A fast time in the newest result
 
-fn slow_from(first: Int, last: Int) -> List<Int> {
-  List.filled_by(200, build => if first <= build <= last { 1300 } else { 1000 })
-}
-
 test "one fast result at the end doesn't clear a slowdown" {
   with_servers(() => {
     culprit = each(185, 190)
-    result = run_on(slow_from(culprit, 198))
+    result = run_on(stepping([(culprit, 1300), (199, 1000)]))
     expect result.exit_code == 1 and result.stdout.contains("latest: b199 1000 ns\n")
     expect headings(result.stdout) == ["1 shader slowed at build b{culprit}:"]
   })
@@ -598,17 +592,12 @@ test "one fast result at the end doesn't clear a slowdown" {
 
 test "three fast results at the end are a fix, and two slow ones are no slowdown" {
   with_servers(() => {
-    expect is_all_clear(run_on(each(slow_from(185, 196), slow_from(197, 198))))
+    (slowed, fixed) = each((185, 197), (197, 199))
+    expect is_all_clear(run_on(stepping([(slowed, 1300), (fixed, 1000)])))
   })
 }
 
 // ## Leaving out what's fixed
-
-// The times of 200 builds. It's 1000 ns at first, and each step has a build and the time from
-// there.
-fn stepping(steps: [(Int, Int)]) -> List<Int> {
-  List.filled_by(200, build => steps.last_where(((from, _)) => from <= build)?.1 else 1000)
-}
 
 const reverted = stepping([(50, 1300), (120, 1000)])
 
@@ -758,7 +747,7 @@ fn drawn_track(edit rng: random.Rng, name: Text) -> Track {
     (changed_at, later_times[rng.below(later_times.size)]),
     (changed_at + 10 + rng.below(25), later_times[rng.below(later_times.size)]),
   ]
-  times = stepping(steps)[..60].map(time => {
+  times = stepping(steps, 60).map(time => {
     match rng.below(30) {
       0 | 1 => 0
       2 => later_times[rng.below(later_times.size)]
@@ -812,7 +801,7 @@ test "over drawn histories, --unfixed leaves out what a plain model does, and no
 
 test "the count of those left out has commas" {
   with_servers(() => {
-    times = List.filled(3, 1000) + List.filled(4, 1300) + List.filled(4, 1000)
+    times = stepping([(3, 1300), (7, 1000)], 11)
     tracks = List.filled_by(1200, i => Track { name: "shader-{i}", times })
     expect is_all_fixed(run_on_all(tracks, "--unfixed --lasting 3"), "1,200")
   })

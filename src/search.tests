@@ -1,7 +1,7 @@
 // These tests search made-up archives whose slowdowns are known.
 import random
 import ./report { Run, Timing }
-import ./samples { flipping_times, jittered }
+import ./samples { drifting, flipping_times, jittered, stepping }
 
 const defaults = Criteria { min_rise: 5, lasting: 23 }
 
@@ -9,16 +9,21 @@ fn timing(name: Str, time: Int, source: report.SourceId = "s1") -> Timing {
   Timing { name, source, nanoseconds: [time] }
 }
 
-fn run_on(gpu: Str, shaders: List<Timing>) -> Run {
+fn machine_run(gpu: Str, shaders: List<Timing>) -> Run {
   Run { setup: Map.of_pairs([("gpu", "{gpu}")]), shaders }
 }
 
 fn report_on(gpu: Str, shaders: List<Timing>) -> Report? {
-  Report { build: "", runs: [run_on(gpu, shaders)] }
+  Report { build: "", runs: [machine_run(gpu, shaders)] }
 }
 
 fn water(time: Int, source: report.SourceId = "s1", gpu: Str = "A") -> Report? {
   report_on(gpu, [timing("water", time, source)])
+}
+
+// Searches the builds of one shader that has these times.
+fn search_times(times: [Int], criteria: Criteria = defaults) -> Outcome {
+  run(times.size, criteria, build => if times[build] == 0 { none } else { water(times[build]) })
 }
 
 fn Outcome.ranges(self) -> List<(Size, Size)> {
@@ -52,26 +57,18 @@ test "a spike doesn't draw the blame from a later jump" {
   expect outcome.ranges() == [(60, 60)]
 }
 
-// The times of a series that starts with a spike, and slows down for good at `culprit`.
-fn after_spike(build: Int, spike: Int, culprit: Int, spike_length: Int = 1) -> Int {
-  if build < spike_length { spike } else if build < culprit { 1000 } else { 1300 }
-}
-
 test "a spike in a series' first builds doesn't hide a slowdown" {
   (spike, length, culprit) = (each(1100, 1300, 1400, 3000), each(1, 2), each(5, 14, 23, 24, 40))
-  outcome = run(200, defaults, build => water(after_spike(build, spike, culprit, length)))
+  outcome = search_times(stepping([(0, spike), (length, 1000), (culprit, 1300)]))
   expect outcome.ranges() == [(culprit, culprit)]
 }
 
 test "nor does a spike in the first build of a new source or setup" {
   (start, spike) = (each(69..92), each(1300, 1400))
   (source, gpu) = each(("s2", "A"), ("s1", "B"))
+  times = stepping([(start, spike), (start + 1, 1000), (start + 5, 1300)])
   outcome = run(200, defaults, build => {
-    if build < start {
-      water(700)
-    } else {
-      water(after_spike(build - start, spike, 5), source, gpu)
-    }
+    if build < start { water(700) } else { water(times[build], source, gpu) }
   })
 
   expect outcome.ranges() == [(start + 5, start + 5)]
@@ -79,15 +76,12 @@ test "nor does a spike in the first build of a new source or setup" {
 
 test "nor does a first spike that's followed by a long run of missing results" {
   (hole, spike) = (each(1, 10, 30, 60), each(1300, 1400))
-  outcome = run(200, defaults, build => {
-    if 1 <= build <= hole { none } else { water(after_spike(build, spike, hole + 5)) }
-  })
-
+  outcome = search_times(stepping([(0, spike), (1, 0), (hole + 1, 1000), (hole + 5, 1300)]))
   expect outcome.ranges() == [(hole + 5, hole + 5)]
 }
 
 test "three slow builds at the start are a baseline, so a short speedup after them just ends" {
-  outcome = run(200, defaults, build => water(after_spike(build, 1300, 14, spike_length: 3)))
+  outcome = search_times(stepping([(0, 1300), (3, 1000), (14, 1300)]))
   expect outcome.ranges().is_empty()
 }
 
@@ -214,10 +208,8 @@ test "in noise, spikes and missing builds, it finds the real slowdowns and no ot
 type Stretch = Int where 1 <= it <= 6
 
 test "any timings at all end in an answer that keeps the rules" (stretches: List<(u8, Stretch)>) {
-  times = stretches.flat_map(((time, length)) => List.filled(length, time))
-  criteria = Criteria { min_rise: 5, lasting: 3 }
-  outcome =
-    run(times.size, criteria, build => if times[build] == 0 { none } else { water(times[build]) })
+  times = stretches.flat_map(((time, length)) => List.filled(length, Int(time)))
+  outcome = search_times(times, Criteria { min_rise: 5, lasting: 3 })
   for (first, last) in outcome.ranges() {
     expect times[first - 1] != 0 and times[last] != 0
     expect times[first - 1] < times[last]
@@ -251,42 +243,37 @@ test "a source edit costs up to seven more downloads" {
 
 // ## Several changes close together
 
-// Searches 400 builds. Each change is a build, and the time that the shader takes from there on.
-fn ranges_after(first_time: Int, changes: [(Int, Int)]) -> List<(Size, Size)> {
-  outcome = run(400, defaults, build => {
-    water(changes.last_where(change => change.0 <= build).map(change => change.1) else first_time)
-  })
-
-  outcome.ranges()
-}
-
 test "a slowdown that was soon fixed doesn't take the blame for the next one" {
   (start, first_try) = (each(184..207), each(1300, 2000))
   changes = [(start, first_try), (start + 20, 1000), (start + 30, 1300)]
-  expect ranges_after(1000, changes) == [(start + 30, start + 30)]
+  expect search_times(stepping(changes, 400)).ranges() == [(start + 30, start + 30)]
 }
 
 test "a slowdown that was soon fixed in two steps didn't last" {
   start = each(184..207)
-  expect ranges_after(1000, [(start, 2000), (start + 10, 1300), (start + 20, 1000)]).is_empty()
+  expect search_times(stepping([(start, 2000), (start + 10, 1300), (start + 20, 1000)], 400))
+    .ranges()
+    .is_empty()
 }
 
 test "a slowdown soon after a larger one was fixed is found" {
   (fix, delay) = (each(184..207), each(3, 15, 22))
   changes = [(100, 2000), (fix, 1000), (fix + delay, 1300)]
-  expect ranges_after(1000, changes) == [(100, 100), (fix + delay, fix + delay)]
+  expect search_times(stepping(changes, 400)).ranges() == [(100, 100), (fix + delay, fix + delay)]
 }
 
 test "a slowdown that soon gets worse for a while isn't taken for a run of spikes" {
-  expect ranges_after(1000, [(200, 1300), (203, 2200), (222, 1300)]) == [(200, 200)]
-  expect ranges_after(1000, [(48, 500), (80, 1000), (83, 1300), (104, 700), (136, 1700)])
+  expect search_times(stepping([(200, 1300), (203, 2200), (222, 1300)], 400)).ranges()
+    == [(200, 200)]
+  expect search_times(stepping([(48, 500), (80, 1000), (83, 1300), (104, 700), (136, 1700)], 400))
+      .ranges()
     == [(80, 80), (136, 136)]
 }
 
 test "a rise that didn't last isn't blamed for ending a speedup that followed a brief slowdown" {
   (start, length) = (each(184..207), each(10, 22))
   changes = [(start, 2200), (start + 13, 500), (start + 31, 1000), (start + 31 + length, 500)]
-  expect ranges_after(1000, changes).is_empty()
+  expect search_times(stepping(changes, 400)).ranges().is_empty()
 }
 
 // Returns each build's time, for a shader that changes a few times between two long steady spells.
@@ -327,7 +314,7 @@ test "however a shader's time changes, only a rise that lasted is blamed" (seed:
   var rng = random.new(seed)
   times = eventful_times(edit rng)
   model = mended(times)
-  for (first, last) in run(times.size, defaults, build => water(times[build])).ranges() {
+  for (first, last) in search_times(times).ranges() {
     // Broken builds just before a further rise are among its suspects, so it may date from the
     // first.
     expect model[last..].first_items(23 - (last - first)).all(time => time > times[first - 1])
@@ -347,7 +334,7 @@ test "however a shader's time changes, every rise that lasted is blamed" (seed: 
   var rng = random.new(seed)
   times = eventful_times(edit rng)
   model = mended(times)
-  ranges = run(times.size, defaults, build => water(times[build])).ranges()
+  ranges = search_times(times).ranges()
   for build in 1..times.size {
     if is_lasting_rise(model, build) and not ends_a_brief_speedup(model, build) {
       var first = build
@@ -358,10 +345,6 @@ test "however a shader's time changes, every rise that lasted is blamed" (seed: 
 }
 
 // ## Small changes
-
-fn search_times(times: [Int], criteria: Criteria = defaults) -> Outcome {
-  run(times.size, criteria, build => water(times[build]))
-}
 
 // Each slowdown's last suspect, and the two times on its arrow.
 fn Outcome.arrows(self) -> List<(Int, Int, Int)> {
@@ -442,14 +425,6 @@ test "a slowdown is found, whatever small changes come long before or after it" 
   expect search_times(times, criteria).arrows() == [(culprit, times[culprit - 1], times[culprit])]
 }
 
-// The times of a shader that changes by `factor` in every build, and by `jump` too at `culprit`.
-fn drifting(build_count: Size, factor: F64, culprit: Int = 0, jump: F64 = 1.0) -> List<Int> {
-  List.filled_by(build_count, build => {
-    time = 100_000.0 * factor.powi(build) * if build < culprit { 1.0 } else { jump }
-    time.round().to_int() else panic("the time is finite")
-  })
-}
-
 // Each jump leaves the shader at least 5% slower for 23 builds.
 test "a slowdown is found wherever it is in a steady fall" {
   (factor, jump) = each((0.9997, 1.06), (0.999, 1.08), (0.998, 1.11), (0.997, 1.15))
@@ -476,7 +451,7 @@ test "in noise, a slowdown amid speedups is found at least 95 times in 100" {
   (times, noise) = each(
     (List.filled_by(200, i => 10_000 - 3 * i + if i < 100 { 0 } else { 700 }), 0.005),
     (drifting(200, 0.999, 100, 1.09), 0.005),
-    (List.filled(60, 10_000) + List.filled(40, 9800) + List.filled(100, 10_450), 0.01),
+    (stepping([(0, 10_000), (60, 9800), (100, 10_450)]), 0.01),
   )
   expect count_in_noise(times, noise, outcome => outcome.suspects(100)) >= 95
 }
@@ -537,28 +512,30 @@ test "broken builds count towards a slowdown, wherever they are in it, and are n
 test "fast builds are a fix if there are 23 of them, or one isn't under half, or they stay" {
   start = each(184..207)
   slowed: List<(Int, Int)> = [(start, 1300), (start + 10, 499)]
-  expect ranges_after(1000, slowed + [(start + 32, 1300)]) == [(start, start)]
-  expect ranges_after(1000, slowed + [(start + 33, 1300)]) == [(start + 33, start + 33)]
-  expect ranges_after(1000, slowed + [(start + 13, 500), (start + 14, 499), (start + 20, 1300)])
-    == [(start + 20, start + 20)]
-  expect ranges_after(1000, slowed).is_empty()
+  expect search_times(stepping(slowed + [(start + 32, 1300)], 400)).ranges() == [(start, start)]
+  expect search_times(stepping(slowed + [(start + 33, 1300)], 400)).ranges()
+    == [(start + 33, start + 33)]
+  expect search_times(
+    stepping(slowed + [(start + 13, 500), (start + 14, 499), (start + 20, 1300)], 400)
+  ).ranges() == [(start + 20, start + 20)]
+  expect search_times(stepping(slowed, 400)).ranges().is_empty()
 }
 
 test "broken builds aren't taken for the baseline, even if the survey sees nothing else there" {
   start = each(184..207)
-  changes = [(start, 1300), (start + 10, 1700), (start + 15, 500), (start + 29, 1700)]
-  expect ranges_after(500, changes).has((start + 10, start + 10))
-  expect ranges_after(500, changes).all(((_, last)) => last < start + 15)
+  changes = [(0, 500), (start, 1300), (start + 10, 1700), (start + 15, 500), (start + 29, 1700)]
+  ranges = search_times(stepping(changes, 400)).ranges()
+  expect ranges.has((start + 10, start + 10))
+  expect ranges.all(((_, last)) => last < start + 15)
 }
 
 test "a further rise that may have begun among broken builds has them as suspects" {
   changes = [(100, 1300), (150, 400), (170, 1700), (180, 1300)]
-  expect ranges_after(1000, changes) == [(100, 100), (150, 170)]
+  expect search_times(stepping(changes, 400)).ranges() == [(100, 100), (150, 170)]
 }
 
 test "in noise, a slowdown with broken builds in it is blamed alone at least 95 times in 100" {
-  times =
-    List.filled(50, 1000) + List.filled(10, 1100) + List.filled(15, 50) + List.filled(125, 1100)
+  times = stepping([(50, 1100), (60, 50), (75, 1100)])
   expect count_in_noise(times, 0.01, outcome => outcome.slowed.size == 1 and outcome.suspects(50))
     >= 95
 }
@@ -597,7 +574,7 @@ test "no mix of jumps and spikes hides a slowdown, while most of a series is ste
   }
 
   for edit time in times { time = jittered(edit rng, time, 0.003) }
-  expect run(times.size, defaults, build => water(times[build])).ranges() == expected
+  expect search_times(times).ranges() == expected
 }
 
 // ## Shaders that flip between two times
@@ -605,7 +582,7 @@ test "no mix of jumps and spikes hides a slowdown, while most of a series is ste
 test "a shader that flips between two times hasn't slowed" {
   var rng = random.new(each(0..20))
   times = List.filled_by(500, _ => if rng.chance(0.5) { 1000 } else { 1200 })
-  expect run(times.size, defaults, build => water(times[build])).ranges().is_empty()
+  expect search_times(times).ranges().is_empty()
 }
 
 test "fewer than 1 in 200 flipping shaders get a build blamed, whatever share is slow" {
@@ -614,7 +591,7 @@ test "fewer than 1 in 200 flipping shaders get a build blamed, whatever share is
   slow_share = each(0.1, 0.3, 0.5, 0.7, 0.8, 0.9)
   for _ in 0..600 {
     times = flipping_times(edit rng, 300, slow_share)
-    if not run(300, defaults, build => water(times[build])).slowed.is_empty() { blamed += 1 }
+    if not search_times(times).slowed.is_empty() { blamed += 1 }
   }
 
   expect blamed * 200 < 600
@@ -679,9 +656,9 @@ test "on any schedule, a machine that's seen once is followed to both of its end
 // Searches 200 builds. Heron times them all, and Kite only those that `is_timed` picks.
 fn search_with_kite(culprit: Int, is_timed: fn(Int) -> Bool) -> Outcome {
   run(200, defaults, build => {
-    var runs: List<Run> = [run_on("Heron", [timing("water", 1000)])]
+    var runs: List<Run> = [machine_run("Heron", [timing("water", 1000)])]
     if is_timed(build) {
-      runs.push(run_on("Kite", [timing("water", if build < culprit { 1000 } else { 1300 })]))
+      runs.push(machine_run("Kite", [timing("water", if build < culprit { 1000 } else { 1300 })]))
     }
 
     some(Report { build: "", runs })

@@ -1,9 +1,9 @@
 import ./samples { coverage_of, series_of }
 
-fn blip_builds(times: [Int], unasked: [Int] = []) -> List<Size> {
+fn blip_builds(times: [Int]) -> List<Size> {
   series = series_of(times)
   criteria = Criteria { min_rise: 5, lasting: 5 }
-  shape = without_blips(series, 0.01, coverage_of(times, unasked), criteria)
+  shape = without_blips(series, 0.01, coverage_of(times), criteria)
   series.filter(each_one => not shape.series.has(each_one)).map(blip => blip.build)
 }
 
@@ -35,9 +35,8 @@ test "a short level is kept if the shader stays slower after it" {
 }
 
 test "a spike is kept while unasked builds may show that it lasted" {
-  times = [100, 0, 0, 150, 0, 0, 100]
-  expect blip_builds(times, unasked: [1, 2, 4, 5]).is_empty()
-  expect blip_builds(times) == [3]
+  expect blip_builds([100, -1, -1, 150, -1, -1, 100]).is_empty()
+  expect blip_builds([100, 0, 0, 150, 0, 0, 100]) == [3]
 }
 
 test "a peak that ends within the noise of where it began is a blip" {

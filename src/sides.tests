@@ -2,12 +2,11 @@ import ./samples { coverage_of, series_of, sides_of }
 
 fn Sides.builds(self) -> List<Size> { (@before + @after).map(measurement => measurement.build) }
 
-// The change is before the first time of 2000 or more. Builds with a time of 0 are unasked.
+// The change is before the first time of 2000 or more.
 fn builds_kept(times: [Int], cut: fn(Sides, Coverage) -> List<Size>) -> List<Size> {
   series = series_of(times)
   split = series.partition_point(measurement => measurement.time < 2000)
-  unasked = List.filled_by(times.size, build => build).filter(build => times[build] == 0)
-  cut(sides_of(times, split), coverage_of(times, unasked))
+  cut(sides_of(times, split), coverage_of(times))
 }
 
 fn steady_builds(times: [Int], noise: F64) -> List<Size> {
@@ -17,7 +16,7 @@ fn steady_builds(times: [Int], noise: F64) -> List<Size> {
 test steady_builds {
   [999, 1000, 1000, 1000, 2000, 2000, 2000, 2001], 0.0  => [1, 2, 3, 4, 5, 6]
   [999, 1000, 1000, 1000, 2000, 2000, 2000, 2001], 0.01 => [0, 1, 2, 3, 4, 5, 6, 7]
-  [997, 998, 999, 1000, 2000, 2001, 0, 2003], 0.0       => [1, 2, 3, 4, 5]
+  [997, 998, 999, 1000, 2000, 2001, -1, 2003], 0.0      => [1, 2, 3, 4, 5]
 }
 
 fn near_builds(times: [Int]) -> List<Size> {
@@ -25,8 +24,8 @@ fn near_builds(times: [Int]) -> List<Size> {
 }
 
 test near_builds {
-  [1000, 1000, 0, 1000, 2000, 0, 0, 2000]       => [1, 3, 4]
-  [1000, 2000, 2000, 2000, 2000, 2000, 0, 2000] => [0, 1, 2, 3, 4, 5]
+  [1000, 1000, -1, 1000, 2000, -1, -1, 2000]     => [1, 3, 4]
+  [1000, 2000, 2000, 2000, 2000, 2000, -1, 2000] => [0, 1, 2, 3, 4, 5]
 }
 
 test "noise blurs where a jump happened" {
