@@ -7,98 +7,16 @@ import server/scenarios {
   set_peer, set_peer_behavior,
 }
 import ./audit
+import ./fake_servers {
+  Shader, headings, ids, is_all_clear, no_answer, report_of, report_without_samples, run_on,
+  run_on_all, sample_headings, sample_servers, sample_shaders, with_servers,
+}
 import ./made_up_archive { MadeUpArchive }
-import ./report
 import ./samples { stepping }
 
 with scenarios
 
-// ## The fake servers
-//
-// There are 100 builds, b0 to b99. Water and fog slow down at b40, and sky at b71, though b70 and
-// b71 have no reports.
-
-shared type Servers {
-  asked: List<Text> = [],  // the builds whose reports got their usual response
-  calls: List<Text> = [],  // each written as "archive/reports/b1"
-  scripts: Map<Text, List<FakeResponse>> = Map(),
-}
-
-// Gives these responses to the next such calls, and then the usual ones.
-fn Servers.script(edit self, call: Str, responses: [FakeResponse]) {
-  @scripts[call] = responses.reversed()
-}
-
-fn tries(call: Str) -> Int { Peers.calls.count(other => other == call) }
-
-Servers is Peers {
-  fn respond(edit self, request: PeerRequest) -> FakeResponse {
-    call = "{request.peer}/{request.route[1..].join("/")}"
-    @calls.push(call)
-    if edit @scripts.get(call) is some(script) and script.pop() is some(response) {
-      return response
-    }
-
-    match request.route {
-      ["GET", "builds"] if request.peer == "builds" => build_page(request.query.get("cursor"))
-      ["GET", "reports", id] if request.peer == "archive" => {
-        @asked.push(id)
-        report_of(id)
-      }
-      else => FakeResponse { status: 404 }
-    }
-  }
-}
-
-with Peers = Servers {}
-
-fn build_page(cursor: Str?) -> FakeResponse {
-  first = if cursor == "a&b=/ c" { 50 } else { 0 }
-  ids = List.filled_by(50, i => json.object().put("id", "b{first + i}").finish())
-  page = json.object().raw_list("builds", ids)
-  FakeResponse {
-    body: if first == 0 { page.put("next", "a&b=/ c").finish() } else { page.finish() },
-  }
-}
-
-fn report_of(id: Str) -> FakeResponse {
-  build = id.trim_prefix("b").to_int() else return FakeResponse { status: 400 }
-  if build is 70 | 71 { return FakeResponse { status: 404 } }
-  FakeResponse { body: report_body(build, build) }
-}
-
-// The report of `build`, with the timings of the build `timed_like`.
-fn report_body(build: Int, timed_like: Int) -> Text {
-  shaders = [("water", 40, 1500), ("fog", 40, 1100), ("sky", 71, 1200)].map(
-    ((name, from, slow)) => {
-      time = if timed_like < from { 1000 } else { slow }
-      report.Timing { name, source: "s1", nanoseconds: [time, time * 9, time] }
-    }
-  )
-  report_with(build, shaders)
-}
-
-fn report_with(build: Int, shaders: List<report.Timing>) -> Text {
-  run = report.Run { setup: Map.of_pairs([("gpu", "A")]), shaders }
-  json.encode(report.Report { build: "b{build}", runs: [run] })
-}
-
-fn with_servers(scene: fn()) {
-  variables: [Str] = [
-    "BUILDS_URL={peer_address("builds")}",
-    "ARCHIVE_URL={peer_address("archive")}",
-  ]
-  scenarios.run(main, autostart: false, settings: variables, scene)
-}
-
-fn headings(output: Str) -> List<Text> {
-  output.lines().filter(line => line.contains(" slowed at ")).map(line => "{line}")
-}
-
-const all_headings: List<Text> = [
-  "2 shaders slowed at build b40:",
-  "1 shader slowed at one of the 3 builds from b70 to b72:",
-]
+with Peers = sample_servers()
 
 // ## Tests
 
@@ -106,8 +24,9 @@ test "it finds the slowdowns from a few reports, and asks for none twice" {
   with_servers(() => {
     result = run_command("")
     expect result.exit_code == 1 and result.stderr == ""
-    expect headings(result.stdout) == all_headings
-    expect Peers.asked.size == 38 and Set.of(Peers.asked).size == Peers.asked.size
+    expect headings(result.stdout) == sample_headings
+    asked = Peers.take_asked()
+    expect asked.size == 38 and Set.of(asked).size == asked.size
   })
 }
 
@@ -115,9 +34,9 @@ test "the options choose the builds and what counts" {
   with_servers(() => {
     quiet = run_command("--from b41 --to b69")
     expect quiet.exit_code == 0 and quiet.stdout.starts_with("No lasting slowdown was found.\n")
-    expect Peers.asked.all(id => id.size == 3 and "b41" <= id <= "b69")
+    expect Peers.take_asked().all(id => id.size == 3 and "b41" <= id <= "b69")
 
-    expect headings(run_command("--from b50").stdout) == [all_headings[1]]
+    expect headings(run_command("--from b50").stdout) == [sample_headings[1]]
     expect headings(run_command("--min-rise 30").stdout) == ["1 shader slowed at build b40:"]
     expect headings(run_command("--to b60 --skip b39").stdout)
       == ["2 shaders slowed at one of the 2 builds from b39 to b40:"]
@@ -126,8 +45,10 @@ test "the options choose the builds and what counts" {
 
 test "a spike at the --from build doesn't hide a slowdown" {
   with_servers(() => {
-    set_peer_behavior("archive", Behavior { path: "/reports/b30", body: report_body(30, 99) })
-    expect headings(run_command("--from b30").stdout) == all_headings
+    var shaders = sample_shaders()
+    for edit shader in shaders { shader.times[30] = shader.times[99] }
+    Peers.time(shaders)
+    expect headings(run_command("--from b30").stdout) == sample_headings
   })
 }
 
@@ -171,7 +92,7 @@ test "a mistake by the user exits with 2, and downloads nothing" {
       "ARCHIVE_URL=nonsense",
     ]
     for arguments in mistakes { expect run_command(arguments).exit_code == 2 }
-    expect Peers.asked.is_empty()
+    expect Peers.take_asked().is_empty()
   })
 }
 
@@ -222,7 +143,7 @@ test "a damaged report is named, and can be skipped" {
     set_peer_behavior("archive", Behavior { path: "/reports/b99", body: "<html>" })
     result = run_command("")
     expect result.exit_code == 3 and result.stderr.contains("can't get the report of b99")
-    expect headings(run_command("--skip b99").stdout) == all_headings
+    expect headings(run_command("--skip b99").stdout) == sample_headings
   })
 }
 
@@ -250,44 +171,39 @@ test "each token goes only to its own server" {
 
 const newest_report = "archive/reports/b99"
 
+fn newest_response() -> FakeResponse { report_of("b99", sample_shaders()) }
+
 // A status of 0 drops the connection.
 test "a call that fails in passing is tried up to four times" {
   with_servers(() => {
     (call, usual_calls) = each((newest_report, 1), ("builds/builds", 2))
     failure = FakeResponse { status: each(0, 429, 500, 502, 503, 504) }
     Peers.script(call, List.filled(3, failure))
-    expect headings(run_command("--from b60").stdout) == [all_headings[1]]
-    expect tries(call) == 3 + usual_calls
+    expect headings(run_command("--from b60").stdout) == [sample_headings[1]]
+    expect Peers.tries(call) == 3 + usual_calls
 
     Peers.script(call, List.filled(4, failure))
     result = run_command("--from b60")
     expect result.exit_code == 3 and result.stdout == ""
-    expect tries(call) == 3 + usual_calls + 4
+    expect Peers.tries(call) == 3 + usual_calls + 4
   })
-}
-
-// Has the build server list this many builds in the next run.
-fn list_builds(count: Size) {
-  ids = List.filled_by(count, build => json.object().put("id", "b{build}").finish())
-  page = json.object().raw_list("builds", ids).finish()
-  Peers.script("builds/builds", [FakeResponse { body: page }])
 }
 
 test "a busy archive that turns away each first try still gives an answer" {
   with_servers(() => {
-    list_builds(600)
+    Peers.list(ids(0, 599))
     for build in 0..600 {
       Peers.script("archive/reports/b{build}", [FakeResponse { status: 503, delay_ms: 1000 }])
     }
 
-    expect headings(run_command("--lasting 3").stdout) == all_headings
+    expect headings(run_command("--lasting 3").stdout) == sample_headings
   })
 }
 
 test "each call has its own four tries, however many others fail" {
   with_servers(() => {
     var rng = random.new(each(0..3))
-    list_builds(600)
+    Peers.list(ids(0, 599))
     for build in 0..600 {
       failures = List.filled_by(rng.below(4), _ => {
         FakeResponse {
@@ -299,7 +215,7 @@ test "each call has its own four tries, however many others fail" {
       Peers.script("archive/reports/b{build}", failures)
     }
 
-    expect headings(run_command("--lasting 3").stdout) == all_headings
+    expect headings(run_command("--lasting 3").stdout) == sample_headings
   })
 }
 
@@ -308,19 +224,19 @@ test "a refusal isn't tried again" {
     call: Str = each(newest_report, "builds/builds")
     Peers.script(call, [FakeResponse { status: each(400, 401, 403, 501) }])
     result = run_command("--from b60")
-    expect result.exit_code == 3 and result.stdout == "" and tries(call) == 1
+    expect result.exit_code == 3 and result.stdout == "" and Peers.tries(call) == 1
   })
 }
 
 test "a report may take five minutes at each try, and one that never comes isn't missing" {
   with_servers(() => {
-    Peers.script(newest_report, [FakeResponse { body: report_body(99, 99), delay_ms: 295_000 }])
-    expect run_command("--from b90").exit_code == 0 and tries(newest_report) == 1
+    Peers.script(newest_report, [FakeResponse { ..newest_response(), delay_ms: 295_000 }])
+    expect run_command("--from b90").exit_code == 0 and Peers.tries(newest_report) == 1
 
     late = FakeResponse { status: 404, delay_ms: 305_000 }
     Peers.script(newest_report, List.filled(4, late))
     result = run_command("--from b90")
-    expect result.exit_code == 3 and result.stdout == "" and tries(newest_report) == 1 + 4
+    expect result.exit_code == 3 and result.stdout == "" and Peers.tries(newest_report) == 1 + 4
   })
 }
 
@@ -336,7 +252,7 @@ test "a redirect within the archive is followed, with its token" {
     since = checkpoint()
     location: Text = each("/store/99", "{peer_address("archive")}/store/99")
     Peers.script(newest_report, [redirect(location, each(301, 302, 307, 308))])
-    Peers.script("archive/store/99", [FakeResponse { body: report_body(99, 99) }])
+    Peers.script("archive/store/99", [newest_response()])
     expect run_command("ARCHIVE_TOKEN=the-key --from b60") == whole
     expect since.outgoing_calls("GET /store/99") is [call] and call.contains("the-key")
   })
@@ -353,7 +269,7 @@ test "a redirect to another server, another build's report or itself gives no an
     Peers.script(newest_report, List.filled(50, redirect(location)))
     result = run_command("--from b60")
     expect result.exit_code == 3 and result.stdout == ""
-    expect not Peers.calls.any(call => call.contains("store")) and tries(newest_report) <= 6
+    expect not Peers.calls.any(call => call.contains("store")) and Peers.tries(newest_report) <= 6
   })
 }
 
@@ -364,7 +280,7 @@ test "a redirect out of ARCHIVE_URL's own path isn't followed" {
     }
 
     result = run_command("ARCHIVE_URL={peer_address("archive")}/team --from b90")
-    expect result.exit_code == 3 and result.stdout == "" and tries("archive/login") == 0
+    expect result.exit_code == 3 and result.stdout == "" and Peers.tries("archive/login") == 0
   })
 }
 
@@ -376,7 +292,7 @@ test "a compressed report is asked for and read, and a damaged one gives no answ
   with_servers(() => {
     whole = run_command("--from b60")
     since = checkpoint()
-    packed = gzip.compress(report_body(99, 99))
+    packed = gzip.compress(newest_response().body)
     Peers.script(newest_report, [gzipped(packed)])
     expect run_command("--from b60") == whole
     expect since.outgoing_calls("GET /reports/b99") is [call] and call.contains("gzip")
@@ -413,9 +329,7 @@ fn audit_drawn_archive(seed: u32) {
 
   serve_once(archive, edit rng)
   result = run_command("--json {options}")
-  downloaded = Peers.calls.filter_map(
-    call => call.strip_prefix("archive/reports/").map(id => audit.number(id))
-  )
+  downloaded = Peers.take_asked().map(id => audit.number(id))
   expect Set.of(downloaded).size == downloaded.size
   expect downloaded.all(build => searched.has(build))
 
@@ -447,37 +361,6 @@ test "a drawn archive that ends in a long hole, with no slowdown, gives no answe
 
 // ## One shader's history
 
-// Runs the command on the builds b0, b1 and so on, with these times. A time of 0 is a 404.
-fn run_on(times: [Int], arguments: Str = "") -> CommandResult {
-  run_on_all([Track { times: copy times }], arguments)
-}
-
-// One source of a shader, with a time for each build, or 0 where it has none.
-data Track { name: Text = "water", source: Text = "s1", times: List<Int> }
-
-// A build that has no time in any track is a 404.
-fn run_on_all(tracks: [Track], arguments: Str) -> CommandResult {
-  list_builds(tracks[0].times.size)
-  for build in 0..tracks[0].times.size {
-    timings = tracks.filter(track => track.times[build] != 0).map(track => {
-      report.Timing { name: track.name, source: track.source, nanoseconds: [track.times[build]] }
-    })
-
-    var response = FakeResponse { status: 404 }
-    if not timings.is_empty() {
-      response = FakeResponse { body: report_with(build, timings) }
-    }
-
-    Peers.script("archive/reports/b{build}", [response])
-  }
-
-  run_command(arguments)
-}
-
-fn is_all_clear(result: CommandResult) -> Bool {
-  result.exit_code == 0 and result.stdout.starts_with("No lasting slowdown was found.\n")
-}
-
 fn flipping_time(build: Int) -> Int {
   if build.pow(3) % 101 >= 71 { 1000 } else { 1300 }
 }
@@ -502,10 +385,6 @@ test "a shader that flips can still slow down" {
 // ## A farm that has stopped
 
 const stopped_after_b177 = stepping([(178, 0)])
-
-fn no_answer(message: Str) -> CommandResult {
-  CommandResult { exit_code: 3, stderr: "shader-slowed: {message}\n" }
-}
 
 test "a farm that stopped long ago gives no answer" {
   with_servers(() => {
@@ -560,12 +439,11 @@ test "however the newest builds lack results, only fewer than --lasting may" (se
     var arguments = "--from b{rng.below(15)} --to b{newest + lacking} --lasting {lasting}"
     for build in newest + 1..=newest + lacking {
       call = "archive/reports/b{build}"
-      unmeasured = report.Timing { name: "water", source: "s1", nanoseconds: [] }
       match rng.below(4) {
         0 => arguments.add(" --skip b{build}")
         1 => Peers.script(call, [FakeResponse { status: 404 }])
         2 => Peers.script(call, [FakeResponse { status: 410 }])
-        else => Peers.script(call, [FakeResponse { body: report_with(build, [unmeasured]) }])
+        else => Peers.script(call, [report_without_samples("b{build}")])
       }
     }
 
@@ -611,10 +489,10 @@ fn is_all_fixed(result: CommandResult, count: Str = "1") -> Bool {
     and has_left_out(result, count)
 }
 
-fn expect_blamed_as_usual(tracks: [Track], arguments: Str = "") {
-  usual = run_on_all(tracks, arguments)
+fn expect_blamed_as_usual(shaders: [Shader], arguments: Str = "") {
+  usual = run_on_all(shaders, arguments)
   expect headings(usual.stdout) == ["1 shader slowed at build b50:"]
-  expect run_on_all(tracks, "--unfixed {arguments}")
+  expect run_on_all(shaders, "--unfixed {arguments}")
     == CommandResult { exit_code: 1, stdout: usual.stdout + "Left out as fixed: 0.\n" }
 }
 
@@ -670,7 +548,7 @@ test "a partial fix, one fast result or a fix after --to leaves a slowdown in" {
       (stepping([(50, 1300), (199, 1000)]), ""),
       (reverted, "--to b119"),
     )
-    expect_blamed_as_usual([Track { times }], arguments)
+    expect_blamed_as_usual([Shader { times }], arguments)
   })
 }
 
@@ -693,10 +571,10 @@ test "groups are formed from the slowdowns that remain" {
         "build b50:\n  water ",
       ),
     )
-    tracks = [Track { times: water }, Track { name: "x", times: x }]
-    expect run_on_all(tracks, "").stdout.contains("Perhaps")
+    shaders = [Shader { times: water }, Shader { name: "x", times: x }]
+    expect run_on_all(shaders, "").stdout.contains("Perhaps")
 
-    result = run_on_all(tracks, "--unfixed")
+    result = run_on_all(shaders, "--unfixed")
     expect result.exit_code == 1 and has_left_out(result, "1")
     expect result.stdout.starts_with("1 shader slowed at {heading}")
     expect result.stdout.count("latest:") == 1 and not result.stdout.contains("Perhaps")
@@ -706,18 +584,18 @@ test "groups are formed from the slowdowns that remain" {
 test "an undecided rise is never left out" {
   with_servers(() => {
     // This rise has only two builds before it, and is over by the end.
-    unsure = Track { name: "x", times: stepping([(2, 1300), (120, 1000)]) }
-    result = run_on_all([Track { times: reverted }, unsure], "--unfixed")
+    unsure = Shader { name: "x", times: stepping([(2, 1300), (120, 1000)]) }
+    result = run_on_all([Shader { times: reverted }, unsure], "--unfixed")
     expect is_all_fixed(result) and result.stdout.contains("for lack of results:\n  x ")
   })
 }
 
 test "another source's times neither fix a slowdown nor bring it back" {
   with_servers(() => {
-    rewritten = Track { source: "s2", times: stepping([(0, 0), (160, each(1000, 1300))]) }
-    expect_blamed_as_usual([Track { times: stepping([(50, 1300), (160, 0)]) }, rewritten])
+    rewritten = Shader { source: "s2", times: stepping([(0, 0), (160, each(1000, 1300))]) }
+    expect_blamed_as_usual([Shader { times: stepping([(50, 1300), (160, 0)]) }, rewritten])
 
-    mended = Track { times: stepping([(50, 1300), (120, 1000), (160, 0)]) }
+    mended = Shader { times: stepping([(50, 1300), (120, 1000), (160, 0)]) }
     expect is_all_fixed(run_on_all([mended, rewritten], "--unfixed"))
   })
 }
@@ -739,7 +617,7 @@ test "--help describes --unfixed" {
 }
 
 // A shader that slows down, and then changes twice more. It has noise, strays and missing results.
-fn drawn_track(edit rng: random.Rng, name: Text) -> Track {
+fn drawn_shader(edit rng: random.Rng, name: Text) -> Shader {
   (slowed_at, changed_at) = (10 + rng.below(3), 25 + rng.below(20))
   later_times = [800, 1000, 1000, 1030, 1040, 1050, 1080, 1300, 1700]
   steps = [
@@ -755,35 +633,32 @@ fn drawn_track(edit rng: random.Rng, name: Text) -> Track {
     }
   })
 
-  Track { name, times }
+  Shader { name, times }
 }
 
 // Returns what a run prints, and the builds whose reports it asks for.
-fn audited_run(tracks: [Track], arguments: Str) -> (audit.Output, List<Int>) {
-  start = Peers.calls.size
-  result = run_on_all(tracks, "--json {arguments}")
+fn audited_run(shaders: [Shader], arguments: Str) -> (audit.Output, List<Int>) {
+  _ = Peers.take_asked()
+  result = run_on_all(shaders, "--json {arguments}")
   output = json.decode<audit.Output>(result.stdout)
   expect result.exit_code == min(output.groups.size, 1)
 
-  asked = Peers.calls[start..].filter_map(
-    call => call.strip_prefix("archive/reports/").map(id => audit.number(id))
-  )
-  (output, asked.sorted())
+  (output, Peers.take_asked().map(id => audit.number(id)).sorted())
 }
 
 test "over drawn histories, --unfixed leaves out what a plain model does, and no more" (seed: u32) {
   with_servers(() => {
     var rng = random.new(seed)
-    tracks = List.filled_by(4, i => drawn_track(edit rng, "shader-{i}"))
+    shaders = List.filled_by(4, i => drawn_shader(edit rng, "shader-{i}"))
     min_rise = 3 + rng.below(5)
     options = "--min-rise {min_rise} --lasting {6 + rng.below(8)} --skip b{55 + rng.below(5)}"
-    (usual, usually_asked) = audited_run(tracks, options)
-    (output, asked) = audited_run(tracks, "--unfixed {options}")
+    (usual, usually_asked) = audited_run(shaders, options)
+    (output, asked) = audited_run(shaders, "--unfixed {options}")
     expect asked == usually_asked and output.undecided == usual.undecided
 
     unfixed = usual.slowdowns().filter(change => {
-      track = tracks.first_where(other => other.name == change.shader) else panic("it was drawn")
-      times = asked.map(build => track.times[build]).filter(time => time != 0)
+      shader = shaders.first_where(other => other.name == change.shader) else panic("it was drawn")
+      times = asked.map(build => shader.times[build]).filter(time => time != 0)
       not audit.is_fixed(change, times, min_rise)
     })
 
@@ -793,7 +668,7 @@ test "over drawn histories, --unfixed leaves out what a plain model does, and no
     expect usual.summary.fixed is none
       and output.summary == audit.Summary { ..usual.summary, fixed }
 
-    text = run_on_all(tracks, "--unfixed {options}")
+    text = run_on_all(shaders, "--unfixed {options}")
     expect text.stdout.starts_with(audit.expected_lines(output).join("\n"))
     expect has_left_out(text, "{fixed}")
   })
@@ -802,8 +677,8 @@ test "over drawn histories, --unfixed leaves out what a plain model does, and no
 test "the count of those left out has commas" {
   with_servers(() => {
     times = stepping([(3, 1300), (7, 1000)], 11)
-    tracks = List.filled_by(1200, i => Track { name: "shader-{i}", times })
-    expect is_all_fixed(run_on_all(tracks, "--unfixed --lasting 3"), "1,200")
+    shaders = List.filled_by(1200, i => Shader { name: "shader-{i}", times })
+    expect is_all_fixed(run_on_all(shaders, "--unfixed --lasting 3"), "1,200")
   })
 }
 
@@ -874,7 +749,7 @@ test "a slowdown with broken builds in it is left out once it's fixed" {
 test "the newest builds aren't a fix if they were broken, and the slow time is back" {
   with_servers(() => {
     times = stepping([(50, 1300), (each(180, 195, 197), 50), (199, 1300)])
-    expect_blamed_as_usual([Track { times }])
+    expect_blamed_as_usual([Shader { times }])
   })
 }
 

@@ -7,77 +7,17 @@ import server/scenarios {
 }
 import tasks
 import ./audit
-import ./main
-import ./report { Report, Run, Timing }
+import ./fake_servers {
+  Servers, Shader, headings, ids, not_found, report_of, report_without_samples, with_servers,
+}
+import ./samples { stepping }
 
 with scenarios
 
-// ## The fake servers
-//
-// At first there are 200 builds, b0 to b199, and the shader w slows down at b100.
+// At first 200 builds are listed, b0 to b199, and the shader w slows down at b100.
+const w = Shader { name: "w", times: stepping([(100, 1300)]) }
 
-// `steps` has each time that the shader takes, and the build that it starts at.
-data Shader { name: Text, steps: List<(Int, Int)>, source: Text = "s1", gpu: Text = "A" }
-
-const w = Shader { name: "w", steps: [(0, 1000), (100, 1300)] }
-
-fn ids(first: Int, last: Int) -> List<Text> {
-  List.filled_by(last + 1 - first, i => "b{first + i}")
-}
-
-shared type Farm {
-  listed: List<Text> = ids(0, 199),
-  shaders: List<Shader> = [w],
-  unusual: Map<Text, FakeResponse> = Map(),  // sent in place of these builds' reports
-  asked: List<Text> = [],
-}
-
-fn Farm.list(edit self, take listed: List<Text>) { @listed = listed }
-
-fn Farm.time(edit self, take shaders: List<Shader>) { @shaders = shaders }
-
-fn Farm.answer(edit self, builds: [Text], response: FakeResponse) {
-  for id in builds { @unusual[id] = response }
-}
-
-fn Farm.mend(edit self) { @unusual.clear() }
-
-// Returns the builds that the archive has been asked for since the last call.
-fn Farm.take_asked(edit self) -> List<Text> { replace(edit @asked, []).sorted() }
-
-Farm is Peers {
-  fn respond(edit self, request: PeerRequest) -> FakeResponse {
-    if request.route is [.., "reports", id] {
-      @asked.push(id)
-      return copy @unusual.get(id) else FakeResponse { body: report_body(id, @shaders) }
-    }
-
-    builds = @listed.map(id => json.object().put("id", id).finish())
-    FakeResponse { body: json.object().raw_list("builds", builds).finish() }
-  }
-}
-
-// A build's number is what follows the last b in its id.
-fn report_body(id: Str, shaders: [Shader]) -> Text {
-  build = id.cut_last('b').1?.to_int() else panic("an id ends with a number")
-  runs = shaders.map(shader => {
-    (_, time) = shader.steps.last_where(((from, _)) => from <= build) else panic("it starts at 0")
-    timing = Timing { name: shader.name, source: shader.source, nanoseconds: [time] }
-    Run { setup: Map.of_pairs([("gpu", shader.gpu)]), shaders: [timing] }
-  })
-
-  json.encode(Report { build: id, runs })
-}
-
-with Peers = Farm {}
-
-fn with_farm(scene: fn()) {
-  variables: [Str] = [
-    "BUILDS_URL={peer_address("builds")}",
-    "ARCHIVE_URL={peer_address("archive")}",
-  ]
-  scenarios.run(main.main, autostart: false, settings: variables, scene)
-}
+with Peers = Servers.new(200, [w])
 
 fn night(arguments: Str = "") -> CommandResult { run_command("{arguments} --memory night") }
 
@@ -90,19 +30,18 @@ fn downloads(arguments: Str = "") -> List<Text> {
 
 fn saved_paths() -> List<Text> { main_host().edit_disk(disk => disk.files.keys()) }
 
-const not_found = FakeResponse { status: 404 }
 const unsettled: List<Text> = ["b184", "b198", "b199"]
 
 // ## Kept reports
 
 test "without --memory, nothing is written" {
-  with_farm(() => {
+  with_servers(() => {
     expect run_command("").exit_code == 1 and saved_paths().is_empty()
   })
 }
 
 test "a report is kept once --settle builds follow it, whatever --to says" {
-  with_farm(() => {
+  with_servers(() => {
     (arguments, asked_again): (Str, List<Text>) = each(
       ("", unsettled),
       ("--settle 15", ["b198", "b199"]),
@@ -118,19 +57,15 @@ test "a report is kept once --settle builds follow it, whatever --to says" {
 }
 
 test "a kept report is used whatever --settle says later" {
-  with_farm(() => {
+  with_servers(() => {
     expect downloads("--settle 1000000").size == 26 and downloads("--settle 0").size == 26
     expect downloads("--settle 1000000").is_empty()
   })
 }
 
 test "that a build has no results is never kept" {
-  with_farm(() => {
-    no_samples = FakeResponse {
-      body: `{"build":"b0","runs":[{"setup":{"gpu":"A"},"shaders":[`
-        + `{"name":"w","source":"s1","nanoseconds":[]}]}]}`,
-    }
-
+  with_servers(() => {
+    no_samples = report_without_samples("b0")
     Peers.answer(["b0"], each(not_found, FakeResponse { status: 410 }, no_samples))
     _ = night("--settle 0")
     expect downloads("--settle 0") == ["b0"]
@@ -138,7 +73,7 @@ test "that a build has no results is never kept" {
 }
 
 test "builds are recognized by id, wherever they're listed" {
-  with_farm(() => {
+  with_servers(() => {
     _ = night("--settle 0 --from b23")
     Peers.list(ids(23, 199))
     expect downloads().is_empty()
@@ -146,7 +81,7 @@ test "builds are recognized by id, wherever they're listed" {
 }
 
 test "what arrived before a download failed is kept, even from the same batch" {
-  with_farm(() => {
+  with_servers(() => {
     Peers.answer(["b23"], FakeResponse { status: 403, delay_ms: 100 })
     expect night().exit_code == 3 and Peers.take_asked().has("b46")
     Peers.mend()
@@ -155,7 +90,7 @@ test "what arrived before a download failed is kept, even from the same batch" {
 }
 
 test "whatever a build's id, only the folder is written, and with no token" {
-  with_farm(() => {
+  with_servers(() => {
     prefix: Text = each("x/y/", "/tmp/", "a\\b:*?", "é".repeat(300))
     Peers.list(ids(0, 199).map(id => prefix + id))
     secrets = "BUILDS_TOKEN=hush-1 ARCHIVE_TOKEN=hush-2 ARCHIVE_URL={peer_address("archive")}/hush"
@@ -166,7 +101,7 @@ test "whatever a build's id, only the folder is written, and with no token" {
 }
 
 test "a folder that can't be made or written is named, and gives no answer" {
-  with_farm(() => {
+  with_servers(() => {
     match each(0..3) {
       0 => write_file("night", "")
       1 => main_host().edit_disk(disk => disk.free_bytes = 0)
@@ -183,13 +118,13 @@ test "a folder that can't be made or written is named, and gives no answer" {
 fn exit_codes(runs: [Str]) -> List<Int> { runs.map(arguments => night(arguments).exit_code) }
 
 test "only a new slowdown exits with 1, and one stays known through a run that doesn't find it" {
-  with_farm(() => {
+  with_servers(() => {
     expect exit_codes(["", "", "--from b150", "--min-rise 50", ""]) == [1, 0, 0, 0, 0]
   })
 }
 
 test "--peek runs as usual and keeps reports, but makes nothing known" {
-  with_farm(() => {
+  with_servers(() => {
     Peers.answer(["b100"], FakeResponse { status: 403 })
     expect night().exit_code == 3
     Peers.mend()
@@ -202,7 +137,7 @@ test "--peek runs as usual and keeps reports, but makes nothing known" {
 }
 
 test "a known slowdown doesn't hide that the results have stopped, but a new one is reported" {
-  with_farm(() => {
+  with_servers(() => {
     _ = night()
     Peers.list(ids(0, 222))
     Peers.answer(ids(200, 222), not_found)
@@ -222,7 +157,7 @@ test "a known slowdown doesn't hide that the results have stopped, but a new one
 fn another_archive() -> Text { "ARCHIVE_URL={peer_address("archive")}/other" }
 
 test "a run whose output is lost makes nothing known" {
-  with_farm(() => {
+  with_servers(() => {
     process = start_command("--memory night")
     process.close_output()
     expect process.wait_for_exit(1m) == 3
@@ -231,7 +166,7 @@ test "a run whose output is lost makes nothing known" {
 }
 
 test "a run that can't make its slowdowns known exits with 3" {
-  with_farm(() => {
+  with_servers(() => {
     _ = night("--peek")
     main_host().edit_disk(disk => disk.free_bytes = 40)
     result = night()
@@ -243,14 +178,14 @@ test "a run that can't make its slowdowns known exits with 3" {
 }
 
 test "an undecided rise doesn't become known" {
-  with_farm(() => {
+  with_servers(() => {
     expect night("--to b101").stdout.contains("Undecided")
     expect night().exit_code == 1
   })
 }
 
 test "a slowdown stays known as its range shifts, and quiet nights save nothing" {
-  with_farm(() => {
+  with_servers(() => {
     expect exit_codes(["", "--skip b100"]) == [1, 0]
     paths = saved_paths()
     expect exit_codes(["", "--skip b100"]) == [0, 0] and saved_paths() == paths
@@ -282,7 +217,7 @@ fn first_night() -> CommandResult {
 }
 
 test "the first night only adds a line, and the second has just the known heading" {
-  with_farm(() => {
+  with_servers(() => {
     expect night() == first_night()
     _ = Peers.take_asked()
     expect night() == second_night and Peers.take_asked() == unsettled
@@ -290,10 +225,10 @@ test "the first night only adds a line, and the second has just the known headin
 }
 
 test "a new slowdown is shown in full, ahead of a known one" {
-  with_farm(() => {
+  with_servers(() => {
     _ = night()
     Peers.list(ids(0, 239))
-    Peers.time([Shader { ..w, steps: w.steps + [(210, 1700)] }])
+    Peers.time([Shader { ..w, times: stepping([(100, 1300), (210, 1700)], 240) }])
     result = night()
     expect result.exit_code == 1 and result.stdout == """
       1 shader slowed at build b210:
@@ -321,7 +256,7 @@ test "a new slowdown is shown in full, ahead of a known one" {
 }
 
 test "late reports narrow a known range, and --skip hides a kept one" {
-  with_farm(() => {
+  with_servers(() => {
     Peers.answer(["b99", "b100"], not_found)
     expect night().stdout.starts_with("1 shader slowed at one of the 3 builds from b99 to b101:\n")
     Peers.mend()
@@ -336,10 +271,10 @@ test "late reports narrow a known range, and --skip hides a kept one" {
   })
 }
 
-const x = Shader { name: "x", steps: [(0, 1000), (100, 1100)] }
+const x = Shader { name: "x", times: stepping([(100, 1100)]) }
 
 test "a known slowdown is marked in a group that has a new one" {
-  with_farm(() => {
+  with_servers(() => {
     Peers.time([w, x])
     expect night("--min-rise 20").stdout.starts_with("1 shader slowed at build b100:\n  w ")
 
@@ -359,9 +294,9 @@ test "a known slowdown is marked in a group that has a new one" {
 }
 
 test "a new \"perhaps\" member keeps its group in full, and then is known too" {
-  with_farm(() => {
+  with_servers(() => {
     Peers.time([w, x])
-    Peers.answer(["b99"], FakeResponse { body: report_body("b99", [w]) })
+    Peers.answer(["b99"], report_of("b99", [w]))
     _ = night("--min-rise 20")
     result = night()
     lines = result.stdout.lines()
@@ -376,8 +311,8 @@ test "a new \"perhaps\" member keeps its group in full, and then is known too" {
 }
 
 test "known headings come before undecided rises, which are neither new nor known" {
-  with_farm(() => {
-    Peers.time([w, Shader { name: "x", steps: [(0, 1000), (198, 2000)] }])
+  with_servers(() => {
+    Peers.time([w, Shader { name: "x", times: stepping([(198, 2000)]) }])
     _ = night()
     expect night().stdout.starts_with("Known: 1 shader slowed at build b100.\n\nUndecided")
     rise = json.parse(night("--json").stdout).at("undecided").item(0).json().utf8_lossy()
@@ -391,10 +326,10 @@ test "known headings come before undecided rises, which are neither new nor know
 
 // ## With --unfixed
 
-const reverted = Shader { name: "w", steps: [(0, 1000), (50, 1300), (120, 1000)] }
+const reverted = Shader { name: "w", times: stepping([(50, 1300), (120, 1000)]) }
 
 test "a known slowdown that's been fixed is neither new nor known, and isn't forgotten" {
-  with_farm(() => {
+  with_servers(() => {
     Peers.time([reverted])
     expect night("--unfixed --to b119").exit_code == 1
 
@@ -408,7 +343,7 @@ test "a known slowdown that's been fixed is neither new nor known, and isn't for
 }
 
 test "a slowdown that's left out isn't made known" {
-  with_farm(() => {
+  with_servers(() => {
     Peers.time([reverted, x])
     expect night("--unfixed").stdout.contains("fixed: 1.\nSlowdowns: 1 new, 0 known.")
 
@@ -421,7 +356,7 @@ test "a slowdown that's left out isn't made known" {
 // ## Damage, crashes and two runs at once
 
 test "whatever is cut short, altered or removed counts as never kept" {
-  with_farm(() => {
+  with_servers(() => {
     _ = night()
     damage = each(0..4)
     paths = saved_paths()
@@ -443,7 +378,7 @@ test "whatever is cut short, altered or removed counts as never kept" {
 }
 
 test "each ARCHIVE_URL has its own memory" {
-  with_farm(() => {
+  with_servers(() => {
     _ = night()
     expect night(another_archive()) == first_night()
     expect night(another_archive()) == second_night and night() == second_night
@@ -456,7 +391,7 @@ const few = "--from b97 --to b102"
 fn findings(result: CommandResult) -> Str { result.stdout.cut_text("Slowdowns: ").0 }
 
 test "whatever fails, the folder stays usable, and only what was printed becomes known" {
-  with_farm(() => {
+  with_servers(() => {
     whole = run_command(few).stdout
     troubled = simulate(() => night(few))
     expect troubled.exit_code != 0
@@ -474,8 +409,8 @@ test "whatever fails, the folder stays usable, and only what was printed becomes
 }
 
 test "runs that share the folder at once lose nothing of each other's" {
-  with_farm(() => {
-    Peers.time([Shader { ..w, steps: w.steps + [(103, 1700)] }])
+  with_servers(() => {
+    Peers.time([Shader { ..w, times: stepping([(100, 1300), (103, 1700)]) }])
     ranges: [Str] = [few, few, "--from b100 --to b105"]
     results = simulate(only: [], () => tasks.map(ranges, range => night(range)))
     expect results.all(result => result.exit_code <= 1 and result.stderr == "")
@@ -552,18 +487,14 @@ fn Model.check_night(edit self, options: Str, settle: Int, peeks: Bool) {
 const drawn_lasting = 6
 
 test "over drawn nights, memory changes no finding, and knows just what was reported" (seed: u32) {
-  with_farm(() => {
+  with_servers(() => {
     var rng = random.new(seed), model = Model {}, newest = 30
     Peers.time(
       [("w", "s1", "A"), ("w", "s2", "A"), ("w", "s1", "B"), ("x", "s1", "A")].map(
         ((name, source, gpu)) => {
           first = 10 + rng.below(8)
-          steps: List<(Int, Int)> = [
-            (0, 1000),
-            (first, 1100 + 200 * rng.below(2)),
-            (first + 6 + rng.below(20), 1700),
-          ]
-          Shader { name, source, gpu, steps }
+          steps = [(first, 1100 + 200 * rng.below(2)), (first + 6 + rng.below(20), 1700)]
+          Shader { name, source, gpu, times: stepping(steps) }
         }
       )
     )
