@@ -26,7 +26,7 @@ test broken_builds {
   [130, 130, 130, 120, 120, 120, 5, 120, 120] => [6]
 }
 
-test "it looks for a slowdown just before a fall, only if the shader is slower after it" {
+test "a slowdown is sought just before a fall, only if the shader is slower after it" {
   start: List<Int> = [100, 100, 100, -1, -1, 5, 5]
   expect sound_builds_of(start + [130, 130]).probes == [Probe { start: 3, end: 5, aim: 4 }]
   expect sound_builds_of(start + [100, 100]).probes.is_empty()

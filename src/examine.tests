@@ -40,7 +40,7 @@ test "a shader that often spikes needs more than three slow builds" {
   expect suspects(spiky + [150, 150, 150, 150]) == [(13, 13)]
 }
 
-test "it bisects a jump, and then checks the builds on each side" {
+test "a jump is bisected, and then the builds on each side are checked" {
   expect aims([100, 100, 100, 100, -1, -1, -1, 120, 120, 120, 120]) == [5]
   expect findings_of([100, 100, 100, 120, -1, -1, 120, 120, 120, 120]).probes
     == [Probe { start: 3, end: 7, aim: 3 }]
@@ -48,7 +48,7 @@ test "it bisects a jump, and then checks the builds on each side" {
     == [Probe { start: 1, end: 5, aim: 4 }]
 }
 
-test "it looks beside a spike only while the spike may have lasted" {
+test "the builds beside a spike are asked for only while it may have lasted" {
   steady: List<Int> = [100, 100, 100, 100, 100]
   expect aims(steady + [-1, -1, -1, 150, -1] + steady) == [6]
   expect aims(steady + [-1, -1, 150, -1] + steady).is_empty()
@@ -58,13 +58,13 @@ test "a series with few measurements asks for more" {
   expect aims([100, 100, 100, -1, 100, -1, -1, -1, 100, 100]) == [6]
 }
 
-test "it fills in a series' first three measurements" {
+test "a series' first three measurements are filled in" {
   rest: List<Int> = [100, 100, 100, 100, 100, 100, 100, 100]
   expect findings_of([100, 0, -1, -1] + rest).probes == [Probe { start: 0, end: 5, aim: 0 }]
   expect findings_of([100, 0, 100, 0, 100, -1] + rest).probes.is_empty()
 }
 
-test "it fills in before a series' last measurement, and before the last fast one of an undecided rise" {
+test "a gap is filled before a series' last measurement, and before an undecided rise's last fast one" {
   steady: List<Int> = [100, 100, 100, 100, 100, 100, 100, 100, -1, -1, -1]
   expect aims(steady + [100]) == [10]
   expect aims(steady + [100, 100]).is_empty()
@@ -83,7 +83,7 @@ test "a last result that's only a little faster still counts as a slow build" {
   expect suspects(times + [1500, 1540, 1460]) == [(40, 40)]
 }
 
-test "it looks for the ends of a series that other reports don't have" {
+test "the ends of a series are sought between it and the reports that lack it" {
   // Builds 0 and 8 have reports, but of another source.
   coverage = coverage_of([100, -1, -1, -1, 100, -1, -1, -1, 100])
   findings =

@@ -12,7 +12,7 @@ test "one build is blamed only if the build before it was measured" {
   expect suspects_of([100, 0, 100, 100, 0, 0, 120, 0, 120, 120]) == (4, 6)
 }
 
-test "it takes three slow builds, and most of the later ones" {
+test "a slowdown takes three slow builds, and most of the later ones" {
   expect suspects_of([100, 100, 100, 900]) is none
   expect suspects_of([100, 100, 100, 900, 900]) is none
   expect suspects_of([100, 100, 100, 900, 900, 100]) is none
