@@ -1,9 +1,10 @@
 """A made-up build server and benchmark archive, with known slowdowns, for trying the command.
 
-    python3 demo/servers.py [--builds N] [--shaders N] [--seed N] COMMAND...
+    python3 demo/servers.py [--builds N] [--shaders N] [--seed N] [--fix BUILD] COMMAND...
 
 Runs COMMAND with BUILDS_URL and ARCHIVE_URL set, and stops when it ends. Most shaders have 1% of
 noise and every 50th has 4%. One timing in 200 is a spike, and one build in 12 has no report.
+With --fix, the slowdown of shaders 1 and 2 is fixed in the build with that number.
 """
 import argparse
 import http.server
@@ -18,9 +19,10 @@ PAGE_SIZE = 500
 
 
 class World:
-    def __init__(self, builds, shaders, seed):
+    def __init__(self, builds, shaders, seed, fix=None):
         self.builds, self.shaders, self.seed = builds, shaders, seed
         self.first_culprit = builds * 3 // 10  # slows shaders 1 and 2 on every machine
+        self.fix = builds if fix is None else fix  # takes that slowdown back
         self.source_edit = builds * 4 // 10  # shader 4 is rewritten, and takes twice as long
         self.second_culprit = builds * 6 // 10  # slows shader 3 on one GPU, amid missing builds
         self.driver_update = builds * 8 // 10  # makes everything on the other GPU slower
@@ -34,7 +36,7 @@ class World:
 
     def timing(self, rng, build, gpu, shader):
         time, source = 50_000 + shader * 7919 % 400_000, f"{shader:04x}a"
-        if shader in (1, 2) and build >= self.first_culprit:
+        if shader in (1, 2) and self.first_culprit <= build < self.fix:
             time *= 1.12
         if shader == 3 and gpu == "Heron" and build >= self.second_culprit:
             time *= 1.3
@@ -96,10 +98,11 @@ def main():
     parser.add_argument("--builds", type=int, default=1000)
     parser.add_argument("--shaders", type=int, default=20)
     parser.add_argument("--seed", type=int, default=1)
+    parser.add_argument("--fix", type=int)
     parser.add_argument("command", nargs=argparse.REMAINDER)
     options = parser.parse_args()
 
-    world = World(options.builds, options.shaders, options.seed)
+    world = World(options.builds, options.shaders, options.seed, options.fix)
     addresses = {"BUILDS_URL": serve(world.build_server), "ARCHIVE_URL": serve(world.archive)}
     sys.exit(subprocess.call(options.command, env={**os.environ, **addresses}))
 
