@@ -113,9 +113,8 @@ fn Inspection.probe(
     return @coverage.bisect(previous.build + 1, first.build)
   }
 
-  end = @shape.series[start..].first_where(
-    later => not is_under_half(later.time, baselines[0])
-  )?.build else @coverage.statuses.size
+  rebound = @shape.series[start..].first_where(later => not is_under_half(later.time, baselines[0]))
+  end = rebound?.build else @coverage.statuses.size
   @coverage.bisect(previous.build + 1, min(end, first.build + @criteria.lasting))
 }
 

@@ -65,8 +65,7 @@ pub fn judge_change(
   if change.narrow(clear) is some(verdict) { return verdict }
 
   // Only now are the builds next to the jump known. They say how large it was, and are its
-  // evidence. The last two stages download many builds, so they're for a rise that's passed the
-  // rest.
+  // evidence. Looking for dips and flips takes many downloads, so that comes last.
   near = change.near(clear)
   change.rule_out_small_jump(near)
     else change.rule_out_creep(near)
